@@ -1,0 +1,16 @@
+# Notes
+
+## Open questions
+SPEC.md is a brief, so these were decided here.
+- **Whose rules do ranges follow?** Python's and NumPy's, which the brief's examples look like: positions start at 0, a range stops before its end, and a negative step goes backward.
+- **How do names and positions mix?** A name refers to one of the axes that the ellipsis stands for. If a term also reaches that axis by position, the selection is refused, since `0, time=1` could mean two things.
+- **How is the array stored?** Densely, in row-major order. Column-major and chunked storage aren't covered.
+- **In which order are the runs?** In the selection's, so that reading them one after another gives the result. A caller who wants the fewest reads has to ask for storage order.
+
+## Rules that must always hold
+1. A composed selection picks exactly the elements that the two would pick in turn, in the same order.
+2. A range is clipped to the array. It's never an error, and never picks anything outside the array.
+3. A single index outside the array is an error, and one inside it never is.
+4. The runs cover every selected element once, and no others.
+5. A selection that's written out as text reads back as the same selection.
+6. No text and no shape, however large its numbers, crashes the caller or gets an answer that has overflowed.
