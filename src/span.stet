@@ -1,0 +1,92 @@
+// What a range or an index picks along one axis.
+
+must not panic
+
+// A number of positions or elements.
+pub type Count = Int where it >= 0
+
+pub type Step = Int where it != 0
+
+// The positions start, start + step and so on, of which there are `count`. The same positions
+// always make an equal Span, since the step is 1 if there's no second one, and the start is 0 if
+// there's no first.
+pub data Span { start: Count, step: Step, count: Count }
+  where if count <= 1 { step == 1 }, if count == 0 { start == 0 }
+
+pub fn Span.new(start: Count, step: Step, count: Count) -> Span {
+  Span { start: if count == 0 { 0 } else { start }, step: if count <= 1 { 1 } else { step }, count }
+}
+
+// The span's position number i, counting from 0.
+pub spec fn Span.at(self, i: Int) -> Int { @start + i * @step }
+
+// Whether the first and last positions are on an axis of this size.
+pub spec fn Span.fits(self, size: Int) -> Bool {
+  @count == 0 or (@start < size and 0 <= @at(@count - 1) < size)
+}
+
+// A range as it's written, start:stop:step. A negative start or stop counts from the end, and a
+// missing one reaches as far as the axis does.
+pub data Range { start: Int? = none, stop: Int? = none, step: Step = 1 }
+
+// Returns the positions that the range picks from an axis of this size.
+pub fn Range.resolve(self, size: Count) -> Span {
+  // It steps from the clipped start, and picks each position until it reaches the clipped stop.
+  claim every i: Count {
+    (i < result.count) == @is_before_stop(@first(size) + i * @step, size)
+  }
+
+  claim every i in 0..result.count { result.at(i) == @first(size) + i * @step }
+
+  // Nothing outside the axis is ever picked.
+  claim result.fits(size)
+  claim every i in 0..result.count { 0 <= result.at(i) < size }
+
+  if @step > 0 {
+    start = clip(@start else 0, size, 0, size)
+    stop = clip(@stop else size, size, 0, size)
+    if start >= stop { return Span(0, 1, 0) }
+    Span(start, @step, (stop - start - 1) / @step + 1)
+  } else {
+    start = clip(@start else size, size, -1, size - 1)
+    stop = if @stop is some(bound) { clip(bound, size, -1, size - 1) } else { -1 }
+    if start <= stop { return Span(0, 1, 0) }
+
+    // The step isn't negated, since the lowest Int has no opposite.
+    Span(start, @step, (stop - start + 1) / @step + 1)
+  }
+}
+
+fn clip(bound: Int, size: Count, low: Int, high: Int) -> Int {
+  max(low, min(if bound < 0 { bound + size } else { bound }, high))
+}
+
+// Returns the one position that an index picks, or none if it's outside an axis of this size.
+pub fn resolve_index(index: Int, size: Count) -> Span? {
+  claim (result is not none) == (-size <= index < size)
+  claim if result is some(span) {
+    span.count == 1 and span.start == from_start(index, size) and span.fits(size)
+  }
+
+  position = if index < 0 { index + size } else { index }
+  if 0 <= position < size { Span(position, 1, 1) } else { none }
+}
+
+// The claims above are written in these terms.
+
+pub spec fn from_start(position: Int, size: Int) -> Int {
+  if position < 0 { size + position } else { position }
+}
+
+// Where a range begins. A start that lies before the axis, in the range's direction, moves onto it.
+pub spec fn Range.first(self, size: Int) -> Int {
+  start = @start else return if @step > 0 { 0 } else { size - 1 }
+  if @step > 0 { max(from_start(start, size), 0) } else { min(from_start(start, size), size - 1) }
+}
+
+// Whether a position is on the axis, and short of the range's stop.
+pub spec fn Range.is_before_stop(self, position: Int, size: Int) -> Bool {
+  if not (0 <= position < size) { return false }
+  stop = @stop else return true
+  if @step > 0 { position < from_start(stop, size) } else { position > from_start(stop, size) }
+}
