@@ -4,9 +4,30 @@ pub module
 
 must not panic
 
+import ./src/axis
+import ./src/resolve
+import ./src/selection
+import ./src/shape
 import ./src/span
+import ./src/view
+
+pub type TooManyPicks = resolve.TooManyPicks
+
+pub type IndexOutside = resolve.IndexOutside
 
 pub type Count = span.Count
-pub type Step = span.Step
+pub type Dimension = shape.Dimension
+pub type Shape = shape.Shape
+
+pub type Selection = selection.Selection
+pub type Term = selection.Term
+pub type Pick = selection.Pick
+pub type NamedPick = selection.NamedPick
 pub type Range = span.Range
+pub type Step = span.Step
+
+pub type View = view.View
+pub type Axis = axis.Axis
+pub type Role = axis.Role
 pub type Span = span.Span
+pub type ResolveError = resolve.ResolveError

@@ -1,0 +1,43 @@
+// One axis of a view.
+
+must not panic
+
+import ./shape { Dimension }
+import ./span { Range, Span, resolve_index }
+
+// A kept axis is in both the array and the result. A dropped one is only in the array, and an
+// inserted one only in the result.
+pub type Role = kept | dropped | inserted
+
+// An inserted axis is treated as if the array had an axis of size 1 there, which moves no element.
+pub type Axis { pub readonly role: Role, pub readonly source: Dimension, pub readonly span: Span }
+  claim @span.fits(@source.size)
+  claim if @role is :dropped { @span.count == 1 }
+  claim if @role is :inserted { @source == Dimension { size: 1 } and @span.count <= 1 }
+
+internal fn Axis.kept(source: Dimension, range: Range) -> Axis {
+  Axis { role: :kept, source, span: range.resolve(source.size) }
+}
+
+// Returns none if the index is outside the axis.
+internal fn Axis.dropped(source: Dimension, index: Int) -> Axis? {
+  Axis { role: :dropped, source, span: try resolve_index(index, source.size) }
+}
+
+internal fn Axis.inserted(is_empty: Bool) -> Axis {
+  Axis {
+    role: :inserted,
+    source: Dimension { size: 1 },
+    span: Span(0, 1, if is_empty { 0 } else { 1 }),
+  }
+}
+
+// The axis as the array has it, or none if it was inserted.
+pub fn Axis.before(self) -> Dimension? {
+  if @role is :inserted { none } else { @source }
+}
+
+// The axis as the result has it, or none if it was dropped.
+pub fn Axis.after(self) -> Dimension? {
+  if @role is :dropped { none } else { Dimension { ..@source, size: @span.count } }
+}

@@ -1,0 +1,32 @@
+// A selection as the user gave it, which doesn't depend on any shape.
+
+must not panic
+
+import ./resolve { ResolveError, resolve_terms, spell_out }
+import ./shape { Shape }
+import ./span { Range }
+import ./view { View }
+
+// An index drops its axis from the result, and a range keeps it.
+pub type Pick = index(Int) | range(Range)
+
+// A pick uses up one of the array's axes. The others insert an axis of size 1 or 0. An empty axis
+// is what's left of a new one after a later selection has picked nothing from it.
+pub type Term = pick(Pick) | new_axis | empty_axis
+
+pub data NamedPick { name: Text, pick: Pick }
+
+// The leading terms apply to the array's first axes, and the trailing terms to its last. The
+// ellipsis stands for the axes in between, which are kept whole unless they're picked by name.
+pub data Selection {
+  leading: List<Term> = [],
+  trailing: List<Term> = [],
+  named: List<NamedPick> = [],
+}
+
+// Works out what the selection picks from an array of this shape.
+pub fn Selection.resolve(self, shape: Shape) -> View fails ResolveError {
+  claim if succeeds { result.source() == shape }
+
+  View(resolve_terms(spell_out(self, shape), shape.dimensions))
+}

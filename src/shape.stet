@@ -1,0 +1,33 @@
+// The sizes and names of an array's axes.
+
+must not panic
+
+import ./span { Count }
+
+pub data Dimension { size: Count, name: Text? = none }
+
+// The slowest-changing axis comes first. A shape with no axes is a single element's.
+pub data Shape { dimensions: List<Dimension> }
+
+// A shape whose axes have no names.
+pub fn Shape.new(sizes: [Count]) -> Shape {
+  Shape { dimensions: sizes.map(size => Dimension { size }) }
+}
+
+// A shape from each axis's name and size, as in Shape.named([("lat", 180), ("lon", 360)]).
+pub fn Shape.named(axes: [(Str, Count)]) -> Shape {
+  Shape { dimensions: axes.map(((name, size)) => Dimension { size, name }) }
+}
+
+pub fn Shape.sizes(self) -> List<Count> { @dimensions.map(dimension => dimension.size) }
+
+// As in "(time=12, 180, 360)".
+pub Shape is Shown {
+  fn text(self) -> Text {
+    parts = @dimensions.map(dimension => {
+      if dimension.name is some(name) { "{name}={dimension.size}" } else { "{dimension.size}" }
+    })
+
+    "({parts.join(", ")})"
+  }
+}

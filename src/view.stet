@@ -1,0 +1,25 @@
+// A selection that has been resolved against a shape.
+
+must not panic
+
+import ./axis { Axis }
+import ./shape { Shape }
+import ./span { Span }
+
+// A selection never reorders axes, so one list holds both the array's and the result's, in order.
+pub type View { pub readonly axes: List<Axis> }
+
+internal fn View.new(take axes: List<Axis>) -> View { View { axes } }
+
+// The shape of the result.
+pub fn View.shape(self) -> Shape { Shape { dimensions: @axes.filter_map(axis => axis.after()) } }
+
+// The shape of the array that's selected from.
+pub fn View.source(self) -> Shape {
+  Shape { dimensions: @axes.filter_map(axis => axis.before()) }
+}
+
+// A start, step and count for each of the array's axes, including those that an index drops.
+pub fn View.spans(self) -> List<Span> {
+  @axes.filter_map(axis => if axis.role is :inserted { none } else { axis.span })
+}
