@@ -4,7 +4,9 @@ pub module
 
 must not panic
 
+import scan
 import ./src/axis
+import ./src/parser
 import ./src/resolve
 import ./src/selection
 import ./src/shape
@@ -25,9 +27,17 @@ pub type Pick = selection.Pick
 pub type NamedPick = selection.NamedPick
 pub type Range = span.Range
 pub type Step = span.Step
+pub type ParseError = scan.ParseError
 
 pub type View = view.View
 pub type Axis = axis.Axis
 pub type Role = axis.Role
 pub type Span = span.Span
 pub type ResolveError = resolve.ResolveError
+
+// Reads a selection, which can then be resolved against any number of shapes.
+pub fn parse(text: Str) -> Selection fails ParseError {
+  claim terminates
+
+  parser.parse(text)
+}
