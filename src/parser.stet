@@ -58,6 +58,11 @@ fn read_item(edit scanner: Scanner) -> Item fails ParseError {
   read_named(edit scanner, word)
 }
 
+// Whether a name can be written without quotes.
+internal fn is_bare_name(name: Str) -> Bool {
+  name.chars.first() is some(first) and starts_name(first) and name.chars.all(continues_name)
+}
+
 fn starts_name(c: Char) -> Bool { c == '_' or unicode.is_letter(c) }
 
 fn continues_name(c: Char) -> Bool { starts_name(c) or c.is_digit() }

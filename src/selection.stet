@@ -2,6 +2,7 @@
 
 must not panic
 
+import ./printer { selection_text }
 import ./resolve { ResolveError, resolve_terms, spell_out }
 import ./shape { Shape }
 import ./span { Range }
@@ -22,6 +23,11 @@ pub data Selection {
   leading: List<Term> = [],
   trailing: List<Term> = [],
   named: List<NamedPick> = [],
+}
+
+// The text is in the notation, and parses to an equal selection.
+pub Selection is Shown {
+  fn text(self) -> Text { selection_text(self) }
 }
 
 // Works out what the selection picks from an array of this shape.
