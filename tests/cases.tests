@@ -1,0 +1,57 @@
+// Inputs for the model and the package, and ways to compare their answers.
+
+import array_slice { Dimension, Shape, View }
+import random { Rng }
+import ./model { Array, Choice, Edge, Name, Word }
+
+// Generated lists of words are nearly always errors or empty, so these are drawn from a seed, and
+// lean toward selections that pick something.
+pub fn random_edges(edit rng: Rng) -> List<Edge> {
+  List.filled_by(rng.below(5), _ => Edge {
+    size: if rng.below(20) == 0 { 0 } else { 1 + rng.below(4) },
+    name: Name.all.get(rng.below(5)),
+  })
+}
+
+pub fn random_words(edit rng: Rng, rank: Int) -> List<Word> {
+  List.filled_by(rng.below(rank + 2), _ => match rng.below(40) {
+    0 => Word.inserted_empty
+    1..=5 => Word.inserted
+    6..=10 => Word.dots
+    11..=14 => Word.by_name(Name.all[rng.below(3)], random_choice(edit rng))
+    else => Word.choice(random_choice(edit rng))
+  })
+}
+
+fn random_choice(edit rng: Rng) -> Choice {
+  if rng.below(4) == 0 { return :single(rng.below(5) - 2) }
+  steps = [1, 1, 1, -1, -1, 2, -2, 3]
+  :stepped(random_bound(edit rng), random_bound(edit rng), steps[rng.below(steps.size)])
+}
+
+fn random_bound(edit rng: Rng) -> Int? {
+  if rng.below(4) == 0 { rng.below(13) - 6 } else { none }
+}
+
+pub fn shape_of(edges: [Edge]) -> Shape {
+  Shape { dimensions: edges.map(edge => Dimension { size: edge.size, name: edge.name?.name }) }
+}
+
+// Whether a view has the model's shape, and its spans lead to the model's elements.
+pub fn agrees(view: View, expected: Array) -> Bool {
+  view.shape() == shape_of(expected.edges) and offsets_by_spans(view) == expected.elements
+}
+
+fn offsets_by_spans(view: View) -> List<Int> {
+  if view.shape().sizes().has(0) { return [] }
+
+  sizes = view.source().sizes()
+  var offsets: List<Int> = [0]
+  for axis, span in view.spans() {
+    offsets = offsets.flat_map(outer => {
+      List.filled_by(span.count, i => outer * sizes[axis] + span.start + i * span.step)
+    })
+  }
+
+  offsets
+}

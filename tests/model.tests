@@ -1,0 +1,125 @@
+// A slow, plain version of selecting, which moves real elements around. It calls nothing of the
+// package's.
+
+pub type Small = Int where -6 <= it <= 6
+pub type Stride = Int where -3 <= it <= 3 and it != 0
+pub type Side = Int where 0 <= it <= 4
+pub type Name = x | y | z
+
+pub type Choice = single(Small) | stepped(Small?, Small?, Stride)
+pub type Word = choice(Choice) | by_name(Name, Choice) | dots | inserted | inserted_empty
+
+pub data Edge { size: Side, name: Name? = none }
+
+// The elements are in row-major order.
+pub data Array { edges: List<Edge>, elements: List<Int> }
+
+// An array in which each element is its own offset in storage.
+pub fn numbered(edges: [Edge]) -> Array {
+  Array { edges, elements: List.filled_by(product(edges), offset => offset) }
+}
+
+fn product(edges: [Edge]) -> Int {
+  var total = 1
+  for edge in edges { total *= edge.size }
+  total
+}
+
+pub fn notation(words: [Word]) -> Text {
+  texts: List<Text> = words.map(word => match word {
+    :choice(choice) => choice_notation(choice)
+    :by_name(name, choice) => "{name.name}={choice_notation(choice)}"
+    :dots => "..."
+    :inserted => "newaxis"
+    :inserted_empty => "emptyaxis"
+  })
+
+  texts.join(",")
+}
+
+fn choice_notation(choice: Choice) -> Text {
+  match choice {
+    :single(index) => "{index}"
+    :stepped(start, stop, step) =>
+      "{start.map(n => "{n}") else ""}:{stop.map(n => "{n}") else ""}:{step}"
+  }
+}
+
+// Returns none if the selection is an error.
+pub fn select(array: Array, words: [Word]) -> Array? {
+  var result = copy array, at = 0
+  for word in try in_axis_order(array.edges, words) {
+    match word {
+      :choice(:single(index)) => {
+        size = result.edges[at].size
+        if index >= size or index < -size { return none }
+        result = along(result, at, [index.floor_mod(size)])
+        _ = result.edges.remove(at)
+      }
+      :choice(:stepped(start, stop, step)) => {
+        result = along(result, at, positions(start, stop, step, result.edges[at].size))
+        at += 1
+      }
+      :inserted | :inserted_empty => {
+        result.edges.insert(at, Edge { size: 1 })
+        if word is :inserted_empty { result = along(result, at, []) }
+        at += 1
+      }
+      :dots | :by_name(_, _) => panic("these were replaced")
+    }
+  }
+
+  result
+}
+
+// Replaces the dots with a choice for each axis that they stand for.
+fn in_axis_order(edges: [Edge], words: [Word]) -> List<Word>? {
+  var placed = words.filter(word => word is not :by_name(_, _))
+  if not placed.has(:dots) { placed.push(:dots) }
+  if placed.count(word => word is :dots) > 1 { return none }
+
+  spare = edges.size - placed.count(word => word is :choice(_))
+  if spare < 0 { return none }
+
+  dots = try placed.find(:dots)
+  first = placed[..dots].count(word => word is :choice(_))
+  var filler = List<Word>.filled(spare, :choice(:stepped(none, none, 1))), seen = List<Name>()
+  for word in words {
+    :by_name(name, choice) = word else continue
+    if seen.has(name) or edges.count(edge => edge.name == name) != 1 { return none }
+    seen.push(name)
+    at = try edges[first..first + spare].find_where(edge => edge.name == name)
+    filler[at] = :choice(choice)
+  }
+
+  placed[..dots] + filler + placed[dots + 1..]
+}
+
+// Lists every position between the bounds, and then keeps one in each step.
+fn positions(start: Int?, stop: Int?, step: Int, size: Int) -> List<Int> {
+  from = start.map(n => if n < 0 { n + size } else { n })
+  to = stop.map(n => if n < 0 { n + size } else { n })
+  all = List.filled_by(size, position => position)
+  between = if step > 0 {
+    all.filter(position => position >= (from else 0) and position < (to else size))
+  } else {
+    all.reversed().filter(position => position <= (from else size) and position > (to else -1))
+  }
+
+  between.chunks(step.abs()).map(chunk => chunk[0])
+}
+
+// Keeps these positions of one axis.
+fn along(array: Array, axis: Int, kept: [Int]) -> Array {
+  inner = product(array.edges[axis + 1..])
+  var result = Array { edges: array.edges, elements: [] }
+  result.edges[axis].size = kept.size
+  for outer in 0..product(array.edges[..axis]) {
+    for position in kept {
+      start = (outer * array.edges[axis].size + position) * inner
+      result.elements.extend(array.elements[start..start + inner])
+    }
+  }
+
+  result
+}
