@@ -32,6 +32,16 @@ internal fn Axis.inserted(is_empty: Bool) -> Axis {
   }
 }
 
+// Applies a later selection's axis to this one. Returns none if that drops an inserted axis, which
+// is then in neither the array nor the result.
+internal fn Axis.then(self, next: Axis) -> Axis? {
+  proved require @role is not :dropped and next.before() == @after()
+
+  span = @span.then(next.span, @source.size)
+  if @role is :kept { return Axis { role: next.role, source: @source, span } }
+  if next.role is :kept { Axis { role: :inserted, source: @source, span } } else { none }
+}
+
 // The axis as the array has it, or none if it was inserted.
 pub fn Axis.before(self) -> Dimension? {
   if @role is :inserted { none } else { @source }
@@ -41,3 +51,7 @@ pub fn Axis.before(self) -> Dimension? {
 pub fn Axis.after(self) -> Dimension? {
   if @role is :dropped { none } else { Dimension { ..@source, size: @span.count } }
 }
+
+// The array's dimensions and the result's, for use in claims.
+pub spec fn all_before(axes: [Axis]) -> [Dimension] { axes.filter_map(axis => axis.before()) }
+pub spec fn all_after(axes: [Axis]) -> [Dimension] { axes.filter_map(axis => axis.after()) }

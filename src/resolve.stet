@@ -2,7 +2,7 @@
 
 must not panic
 
-import ./axis { Axis }
+import ./axis { Axis, all_before }
 import ./selection { NamedPick, Pick, Selection, Term }
 import ./shape { Dimension, Shape }
 import ./span { Count, Range }
@@ -66,12 +66,12 @@ fn find_axis(shape: Shape, name: Str) -> Size fails ResolveError {
 // Makes an axis of each term, and gives the picks their dimensions in order.
 internal fn resolve_terms(terms: [Term], dimensions: [Dimension]) -> List<Axis> fails ResolveError {
   proved require pick_count(terms) == dimensions.size
-  claim if succeeds { result.filter_map(axis => axis.before()) == dimensions }
+  claim if succeeds { all_before(result) == dimensions }
 
   var axes = List<Axis>(), used: Size = 0
   for at, term in terms {
     invariant used == pick_count(terms[..at]) and axes.size == at
-    invariant axes.filter_map(axis => axis.before()) == dimensions[..used]
+    invariant all_before(axes) == dimensions[..used]
 
     match term {
       :new_axis => axes.push(Axis.inserted(is_empty: false))

@@ -25,6 +25,16 @@ pub spec fn Span.fits(self, size: Int) -> Bool {
   @count == 0 or (@start < size and 0 <= @at(@count - 1) < size)
 }
 
+// The positions that `next` picks from among this span's.
+internal fn Span.then(self, next: Span, size: Count) -> Span {
+  proved require @fits(size) and next.fits(@count)
+  claim result.count == next.count and result.fits(size)
+  claim every i in 0..next.count { result.at(i) == @at(next.at(i)) }
+
+  if next.count == 0 { return Span(0, 1, 0) }
+  Span(@start + next.start * @step, @step * next.step, next.count)
+}
+
 // A range as it's written, start:stop:step. A negative start or stop counts from the end, and a
 // missing one reaches as far as the axis does.
 pub data Range { start: Int? = none, stop: Int? = none, step: Step = 1 }

@@ -3,6 +3,9 @@
 must not panic
 
 import ./axis { Axis }
+import ./compose { compose_axes }
+import ./resolve { ResolveError }
+import ./selection { Selection }
 import ./shape { Shape }
 import ./span { Span }
 
@@ -22,4 +25,10 @@ pub fn View.source(self) -> Shape {
 // A start, step and count for each of the array's axes, including those that an index drops.
 pub fn View.spans(self) -> List<Span> {
   @axes.filter_map(axis => if axis.role is :inserted { none } else { axis.span })
+}
+
+// Selects from this view's result, and returns a single view of the original array. An error is
+// about this view's result, so an index can be outside it though the array has room.
+pub fn View.select(self, selection: Selection) -> View fails ResolveError {
+  View(compose_axes(@axes, selection.resolve(@shape()).axes))
 }

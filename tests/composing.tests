@@ -1,0 +1,55 @@
+import array_slice { Shape, Span, View, parse }
+import random
+import ./cases { agrees, random_edges, random_words, shape_of }
+import ./model
+
+fn in_turn(shape: Shape, texts: [Str]) -> View {
+  var view = parse("...").resolve(shape)
+  for text in texts { view = view.select(parse(text)) }
+  view
+}
+
+test "a chain of selections picks what the model picks in turn" {
+  var rng = random.new(2), picked = 0
+  for _ in 0..8_000 {
+    edges = random_edges(edit rng)
+    var array = model.numbered(edges), view = in_turn(shape_of(edges), [])
+    for turn in 0..4 {
+      words = random_words(edit rng, array.edges.size)
+      expected = model.select(array, words)
+      view = view.select(parse(model.notation(words))) catch _ {
+        expect expected is none
+        continue
+      }
+
+      array = expected else panic("the model refuses {model.notation(words)}")
+      expect agrees(view, array) and view.source() == shape_of(edges)
+      if turn > 0 and array.elements.size > 1 { picked += 1 }
+    }
+  }
+
+  expect picked > 5_000
+}
+
+test "steps multiply, and two reversals cancel" {
+  expect in_turn(Shape([100]), ["10:90:2", "::-3"]).spans() == [Span(88, -6, 14)]
+  expect in_turn(Shape([7]), ["::-1", "::-1"]) == in_turn(Shape([7]), [])
+}
+
+test "the second selection is held to the first one's result" {
+  expect in_turn(Shape([100]), [":10", "5:50"]).spans() == [Span(5, 1, 5)]
+  expect in_turn(Shape([100]), [":10", "10"]) fails :outside(_)
+  expect in_turn(Shape.named([("x", 3), ("y", 3)]), ["x=0", "x=0"]) fails :unknown_name("x")
+}
+
+test "an inserted axis can be dropped or emptied" {
+  expect in_turn(Shape([3]), ["newaxis", "0"]) == in_turn(Shape([3]), [])
+  expect in_turn(Shape([3]), ["newaxis", "1:"]).shape() == Shape([0, 3])
+  expect in_turn(Shape([3]), ["newaxis", "1:", "0"]) fails :outside(_)
+}
+
+test "huge steps don't overflow" {
+  most = Int.max_value()
+  expect in_turn(Shape([most]), ["::{most - 1}", "::-{most}"]).spans() == [Span(most - 1, 1, 1)]
+  expect in_turn(Shape([most]), ["::{1 << 31}", "::{1 << 31}"]).spans() == [Span(0, 1 << 62, 2)]
+}
