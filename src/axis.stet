@@ -36,6 +36,7 @@ internal fn Axis.inserted(is_empty: Bool) -> Axis {
 // is then in neither the array nor the result.
 internal fn Axis.then(self, next: Axis) -> Axis? {
   proved require @role is not :dropped and next.before() == @after()
+  claim is_merger(result, self, next)
 
   span = @span.then(next.span, @source.size)
   if @role is :kept { return Axis { role: next.role, source: @source, span } }
@@ -55,3 +56,13 @@ pub fn Axis.after(self) -> Dimension? {
 // The array's dimensions and the result's, for use in claims.
 pub spec fn all_before(axes: [Axis]) -> [Dimension] { axes.filter_map(axis => axis.before()) }
 pub spec fn all_after(axes: [Axis]) -> [Dimension] { axes.filter_map(axis => axis.after()) }
+
+// Whether one axis does the work of two in turn. No axis is needed if neither side has one.
+internal spec fn is_merger(merged: Axis?, outer: Axis, inner: Axis) -> Bool {
+  axis = merged else return outer.role is :inserted and inner.role is :dropped
+  axis.before() == outer.before()
+    and axis.after() == inner.after()
+    and axis.source.size == outer.source.size
+    and axis.span.count == inner.span.count
+    and every i in 0..inner.span.count { axis.span.at(i) == outer.span.at(inner.span.at(i)) }
+}

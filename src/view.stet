@@ -3,7 +3,7 @@
 must not panic
 
 import ./axis { Axis }
-import ./compose { compose_axes }
+import ./compose { compose_axes, is_composition }
 import ./resolve { ResolveError }
 import ./selection { Selection }
 import ./shape { Shape }
@@ -30,5 +30,11 @@ pub fn View.spans(self) -> List<Span> {
 // Selects from this view's result, and returns a single view of the original array. An error is
 // about this view's result, so an index can be outside it though the array has room.
 pub fn View.select(self, selection: Selection) -> View fails ResolveError {
+  claim if selection.resolve(@shape()) returns second {
+    succeeds and is_composition(result.axes, @axes, second.axes)
+  } else {
+    fails
+  }
+
   View(compose_axes(@axes, selection.resolve(@shape()).axes))
 }
