@@ -41,3 +41,9 @@ pub fn parse(text: Str) -> Selection fails ParseError {
 
   parser.parse(text)
 }
+
+// Returns one selection that picks from an array of this shape what `first` and then `second`
+// would. It only holds for that shape, since ranges have been clipped to it.
+pub fn compose(first: Selection, second: Selection, shape: Shape) -> Selection fails ResolveError {
+  first.resolve(shape).select(second).selection()
+}

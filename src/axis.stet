@@ -2,6 +2,7 @@
 
 must not panic
 
+import ./selection { Term }
 import ./shape { Dimension }
 import ./span { Range, Span, resolve_index }
 
@@ -41,6 +42,15 @@ internal fn Axis.then(self, next: Axis) -> Axis? {
   span = @span.then(next.span, @source.size)
   if @role is :kept { return Axis { role: next.role, source: @source, span } }
   if next.role is :kept { Axis { role: :inserted, source: @source, span } } else { none }
+}
+
+// A term that resolves to this axis.
+internal fn Axis.term(self) -> Term {
+  match @role {
+    :kept => :pick(:range(@span.range(@source.size)))
+    :dropped => :pick(:index(@span.start))
+    :inserted => if @span.count == 0 { :empty_axis } else { :new_axis }
+  }
 }
 
 // The axis as the array has it, or none if it was inserted.

@@ -71,6 +71,29 @@ fn clip(bound: Int, size: Count, low: Int, high: Int) -> Int {
   max(low, min(if bound < 0 { bound + size } else { bound }, high))
 }
 
+// A range that resolves to this span. It leaves out a bound wherever that means the same.
+internal fn Span.range(self, size: Count) -> Range {
+  proved require @fits(size)
+  claim result.resolve(size) == self
+
+  if @count == 0 { return Range { start: 0, stop: 0 } }
+
+  last = @start + (@count - 1) * @step
+  if @step > 0 {
+    Range {
+      start: if @start == 0 { none } else { @start },
+      stop: if @step >= size - last { none } else { last + 1 },
+      step: @step,
+    }
+  } else {
+    Range {
+      start: if @start == size - 1 { none } else { @start },
+      stop: if last + @step < 0 { none } else { last - 1 },
+      step: @step,
+    }
+  }
+}
+
 // Returns the one position that an index picks, or none if it's outside an axis of this size.
 pub fn resolve_index(index: Int, size: Count) -> Span? {
   claim (result is not none) == (-size <= index < size)

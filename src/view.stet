@@ -38,3 +38,7 @@ pub fn View.select(self, selection: Selection) -> View fails ResolveError {
 
   View(compose_axes(@axes, selection.resolve(@shape()).axes))
 }
+
+// A selection that gives this view when it's resolved against the same shape. It has a term for
+// every axis, and no names.
+pub fn View.selection(self) -> Selection { Selection { leading: @axes.map(axis => axis.term()) } }

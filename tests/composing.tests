@@ -1,4 +1,4 @@
-import array_slice { Shape, Span, View, parse }
+import array_slice { Count, Shape, Span, View, compose, parse }
 import random
 import ./cases { agrees, random_edges, random_words, shape_of }
 import ./model
@@ -24,6 +24,7 @@ test "a chain of selections picks what the model picks in turn" {
 
       array = expected else panic("the model refuses {model.notation(words)}")
       expect agrees(view, array) and view.source() == shape_of(edges)
+      expect parse("{view.selection()}").resolve(shape_of(edges)) == view
       if turn > 0 and array.elements.size > 1 { picked += 1 }
     }
   }
@@ -52,4 +53,18 @@ test "huge steps don't overflow" {
   most = Int.max_value()
   expect in_turn(Shape([most]), ["::{most - 1}", "::-{most}"]).spans() == [Span(most - 1, 1, 1)]
   expect in_turn(Shape([most]), ["::{1 << 31}", "::{1 << 31}"]).spans() == [Span(0, 1 << 62, 2)]
+}
+
+fn composed(first: Str, second: Str, sizes: [Count]) -> Text {
+  "{compose(parse(first), parse(second), Shape(sizes))}"
+}
+
+test "two selections become one that can be written down" {
+  expect composed("1:-1, ..., ::2", "0, 5:, ::-1", [12, 18, 36]) == "1, 5:, 34::-2"
+  expect composed("::-1", "2:5", [10]) == "7:4:-1"
+  expect composed("::-1", "::-1", [10]) == ":"
+  expect composed("3:", "9:", [10]) == "0:0"
+  expect composed("newaxis", "1:, -1", [10]) == "emptyaxis, 9"
+  expect composed("newaxis", "0", []) == "..."
+  expect composed("10", "...", [10]) fails :outside(_)
 }
