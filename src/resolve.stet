@@ -5,7 +5,7 @@ must not panic
 import ./axis { Axis, all_before }
 import ./selection { NamedPick, Pick, Selection, Term }
 import ./shape { Dimension, Shape }
-import ./span { Count, Range }
+import ./span { Count, Range, from_start }
 
 // An `axis` counts from 0, in the shape that the selection was applied to.
 pub type ResolveError =
@@ -37,6 +37,14 @@ pub ResolveError is Shown {
 // Replaces the ellipsis and the names, to leave one pick for each of the shape's axes.
 internal fn spell_out(selection: Selection, shape: Shape) -> List<Term> fails ResolveError {
   claim if succeeds { pick_count(result) == shape.dimensions.size }
+  claim if selection.named.is_empty() {
+    spare = shape.dimensions.size - picks_in(selection.leading) - picks_in(selection.trailing)
+    if spare < 0 {
+      fails
+    } else {
+      succeeds and result == selection.leading + whole_axes(spare) + selection.trailing
+    }
+  }
 
   rank = shape.dimensions.size
   front = pick_count(selection.leading)
@@ -66,12 +74,23 @@ fn find_axis(shape: Shape, name: Str) -> Size fails ResolveError {
 // Makes an axis of each term, and gives the picks their dimensions in order.
 internal fn resolve_terms(terms: [Term], dimensions: [Dimension]) -> List<Axis> fails ResolveError {
   proved require pick_count(terms) == dimensions.size
-  claim if succeeds { all_before(result) == dimensions }
+  claim if succeeds {
+    all_before(result) == dimensions and are_resolved(result, terms, dimensions)
+  }
+
+  claim fails == has_index_outside(terms, dimensions)
 
   var axes = List<Axis>(), used: Size = 0
   for at, term in terms {
     invariant used == pick_count(terms[..at]) and axes.size == at
     invariant all_before(axes) == dimensions[..used]
+    invariant every k in 0..at {
+      is_resolved(axes[k], terms[k], dimensions.get(picks_in(terms[..k])))
+    }
+
+    invariant every k in 0..at {
+      not is_outside(terms[k], dimensions.get(picks_in(terms[..k])))
+    }
 
     match term {
       :new_axis => axes.push(Axis.inserted(is_empty: false))
@@ -92,4 +111,40 @@ internal fn resolve_terms(terms: [Term], dimensions: [Dimension]) -> List<Axis> 
   }
 
   axes
+}
+
+// The claims above are written in these terms.
+
+pub spec fn picks_in(terms: [Term]) -> Int { terms.count(term => term is :pick(_)) }
+
+pub spec fn whole_axes(count: Int) -> [Term] {
+  range_list(0, count).map(_ => Term.pick(:range(Range {})))
+}
+
+// Each term has its axis, and each pick is applied to the next dimension.
+pub spec fn are_resolved(axes: [Axis], terms: [Term], dimensions: [Dimension]) -> Bool {
+  axes.size == terms.size and every k in 0..terms.size {
+    is_resolved(axes[k], terms[k], dimensions.get(picks_in(terms[..k])))
+  }
+}
+
+pub spec fn is_resolved(axis: Axis, term: Term, dimension: Dimension?) -> Bool {
+  match term {
+    :new_axis => axis.role is :inserted and axis.span.count == 1
+    :empty_axis => axis.role is :inserted and axis.span.count == 0
+    :pick(:range(range)) => axis.role is :kept
+      and dimension == axis.source
+      and axis.span == range.resolve(axis.source.size)
+    :pick(:index(index)) => axis.role is :dropped
+      and dimension == axis.source
+      and axis.span.start == from_start(index, axis.source.size)
+  }
+}
+
+pub spec fn has_index_outside(terms: [Term], dimensions: [Dimension]) -> Bool {
+  any k in 0..terms.size { is_outside(terms[k], dimensions.get(picks_in(terms[..k]))) }
+}
+
+pub spec fn is_outside(term: Term, dimension: Dimension?) -> Bool {
+  term is :pick(:index(index)) and dimension is some(axis) and not (-axis.size <= index < axis.size)
 }

@@ -3,7 +3,7 @@
 must not panic
 
 import ./printer { selection_text }
-import ./resolve { ResolveError, resolve_terms, spell_out }
+import ./resolve { ResolveError, are_resolved, has_index_outside, resolve_terms, spell_out }
 import ./shape { Shape }
 import ./span { Range }
 import ./view { View }
@@ -33,6 +33,14 @@ pub Selection is Shown {
 // Works out what the selection picks from an array of this shape.
 pub fn Selection.resolve(self, shape: Shape) -> View fails ResolveError {
   claim if succeeds { result.source() == shape }
+
+  // Once each pick has its axis, the only thing that can be wrong is an index outside it.
+  claim if spell_out(self, shape) returns terms {
+    fails == has_index_outside(terms, shape.dimensions)
+      and if succeeds { are_resolved(result.axes, terms, shape.dimensions) }
+  } else {
+    fails
+  }
 
   View(resolve_terms(spell_out(self, shape), shape.dimensions))
 }
