@@ -6,6 +6,7 @@ must not panic
 
 import scan
 import ./src/axis
+import ./src/compose as composing { is_composition }
 import ./src/parser
 import ./src/resolve
 import ./src/selection
@@ -45,5 +46,20 @@ pub fn parse(text: Str) -> Selection fails ParseError {
 // Returns one selection that picks from an array of this shape what `first` and then `second`
 // would. It only holds for that shape, since ranges have been clipped to it.
 pub fn compose(first: Selection, second: Selection, shape: Shape) -> Selection fails ResolveError {
+  // View.selection claims that its result always resolves, which the second claim leaves out.
+  claim if succeeds { result == first.resolve(shape).select(second).selection() }
+  claim if first.resolve(shape) returns outer {
+    if second.resolve(outer.shape()) returns inner {
+      succeeds
+        and if result.resolve(shape) returns both {
+          is_composition(both.axes, outer.axes, inner.axes)
+        }
+    } else {
+      fails
+    }
+  } else {
+    fails
+  }
+
   first.resolve(shape).select(second).selection()
 }

@@ -2,10 +2,12 @@
 
 must not panic
 
-import ./axis { Axis }
+import ./axis { Axis, all_before }
 import ./compose { compose_axes, is_composition }
-import ./resolve { ResolveError }
-import ./selection { Selection }
+import ./resolve {
+  ResolveError, are_resolved, has_index_outside, is_outside, is_resolved, picks_in,
+}
+import ./selection { Selection, Term }
 import ./shape { Shape }
 import ./span { Span }
 
@@ -41,4 +43,44 @@ pub fn View.select(self, selection: Selection) -> View fails ResolveError {
 
 // A selection that gives this view when it's resolved against the same shape. It has a term for
 // every axis, and no names.
-pub fn View.selection(self) -> Selection { Selection { leading: @axes.map(axis => axis.term()) } }
+pub fn View.selection(self) -> Selection {
+  claim result.resolve(@source()) == self
+
+  terms = @axes.map(axis => axis.term())
+  proof resolves_back(@axes, terms)
+  Selection { leading: terms }
+}
+
+proof fn resolves_back(axes: [Axis], terms: [Term]) {
+  require terms.size == axes.size, every k in 0..axes.size { is_term_for(terms[k], axes[k]) }
+  claim picks_in(terms) == all_before(axes).size
+  claim not has_index_outside(terms, all_before(axes))
+  claim every other: List<Axis> {
+    if are_resolved(other, terms, all_before(axes)) { other == axes }
+  }
+
+  picks_match_dimensions(axes, terms)
+  prove every k in 0..axes.size {
+    if axes[k].role is not :inserted {
+      all_before(axes).get(picks_in(terms[..k])) == axes[k].source
+    }
+  } by {
+    picks_match_dimensions(axes[..k], terms[..k])
+    dimension_at(axes, k)
+  }
+}
+
+spec fn is_term_for(term: Term, axis: Axis) -> Bool {
+  is_resolved(axis, term, axis.source) and not is_outside(term, axis.source)
+}
+
+proof fn picks_match_dimensions(axes: [Axis], terms: [Term]) {
+  require terms.size == axes.size,
+    every k in 0..axes.size { (terms[k] is :pick(_)) == (axes[k].role is not :inserted) }
+  claim picks_in(terms) == all_before(axes).size
+}
+
+proof fn dimension_at(axes: [Axis], k: Int) {
+  require 0 <= k < axes.size, axes[k].role is not :inserted
+  claim all_before(axes).get(all_before(axes[..k]).size) == axes[k].source
+}
