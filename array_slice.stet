@@ -9,6 +9,7 @@ import ./src/axis
 import ./src/compose as composing { is_composition }
 import ./src/parser
 import ./src/resolve
+import ./src/runs
 import ./src/selection
 import ./src/shape
 import ./src/span
@@ -35,6 +36,10 @@ pub type Axis = axis.Axis
 pub type Role = axis.Role
 pub type Span = span.Span
 pub type ResolveError = resolve.ResolveError
+
+pub type Run = runs.Run
+pub type Runs = runs.Runs
+pub type TooLarge = runs.TooLarge
 
 // Reads a selection, which can then be resolved against any number of shapes.
 pub fn parse(text: Str) -> Selection fails ParseError {

@@ -44,6 +44,19 @@ internal fn Axis.then(self, next: Axis) -> Axis? {
   if next.role is :kept { Axis { role: :inserted, source: @source, span } } else { none }
 }
 
+// One axis that picks the same elements as this one and the next, if this one has no gaps and the
+// next is picked whole.
+internal fn Axis.joined_with(self, next: Axis) -> Axis? {
+  size = next.source.size
+  if @span.step != 1 or next.span != Span(0, 1, size) { return none }
+
+  Axis {
+    role: :kept,
+    source: Dimension { size: @source.size * size },
+    span: Span(@span.start * size, 1, @span.count * size),
+  }
+}
+
 // A term that resolves to this axis.
 internal fn Axis.term(self) -> Term {
   match @role {

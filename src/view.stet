@@ -7,6 +7,7 @@ import ./compose { compose_axes, is_composition }
 import ./resolve {
   ResolveError, are_resolved, has_index_outside, is_outside, is_resolved, picks_in,
 }
+import ./runs { Runs, TooLarge }
 import ./selection { Selection, Term }
 import ./shape { Shape }
 import ./span { Span }
@@ -40,6 +41,10 @@ pub fn View.select(self, selection: Selection) -> View fails ResolveError {
 
   View(compose_axes(@axes, selection.resolve(@shape()).axes))
 }
+
+// The runs to read from an array that's stored in row-major order. Reading them one after another
+// gives the result's elements in row-major order too.
+pub fn View.runs(self) -> Runs fails TooLarge { Runs(@axes) }
 
 // A selection that gives this view when it's resolved against the same shape. It has a term for
 // every axis, and no names.

@@ -1,0 +1,72 @@
+import array_slice { Count, Run, Shape, TooLarge, parse }
+import random
+import ./cases { random_edges, random_words, shape_of }
+import ./model
+
+fn runs_of(text: Str, sizes: [Count]) -> List<(Int, Int)> {
+  parse(text).resolve(Shape(sizes)).runs().map(run => (run.start, run.length))
+}
+
+// Groups offsets into the longest runs that they make.
+fn grouped(offsets: [Int]) -> List<Run> {
+  var runs = List<Run>()
+  for at, offset in offsets {
+    if at > 0 and offset == offsets[at - 1] + 1 {
+      runs[runs.size - 1].length += 1
+    } else {
+      runs.push(Run { start: offset, length: 1 })
+    }
+  }
+
+  runs
+}
+
+test "the runs are the model's elements, in its order" {
+  var rng = random.new(3), several = 0
+  for _ in 0..30_000 {
+    edges = random_edges(edit rng)
+    words = random_words(edit rng, edges.size)
+    expected = model.select(model.numbered(edges), words) else continue
+    runs = parse(model.notation(words)).resolve(shape_of(edges)).runs()
+    expect runs.element_count == expected.elements.size
+    found = (take runs).list()
+    expect found == grouped(expected.elements)
+    if found.size > 1 { several += 1 }
+  }
+
+  expect several > 2_000
+}
+
+test "whole rows make one run" {
+  expect runs_of("1:3", [4, 5, 6]) == [(30, 60)]
+  expect runs_of("::2, newaxis", [4, 5, 6]) == [(0, 30), (60, 30)]
+  expect runs_of(":2, 1:3", [4, 5, 6]) == [(6, 12), (36, 12)]
+}
+
+test "a run carries on from the end of one row to the start of the next" {
+  expect runs_of(":, ::2", [2, 3]) == [(0, 1), (2, 2), (5, 1)]
+}
+
+test "a backward range is read backward" {
+  expect runs_of("::-1", [3]) == [(2, 1), (1, 1), (0, 1)]
+  expect runs_of("::-1", [2, 3]) == [(3, 3), (0, 3)]
+}
+
+test "a single element has one run, and an empty result has none" {
+  expect runs_of(each("", "newaxis"), []) == [(0, 1)]
+  expect runs_of(each("2:2", "emptyaxis", ":, 9:"), [4, 5]) == []
+}
+
+test "an array can have as many elements as an Int can count" {
+  most = Int.max_value()
+  expect runs_of("", [7, 7, most / 49]) == [(0, most)]
+  expect runs_of("::-6, -1, -1", [7, 7, most / 49]) == [(most - 1, 1), (most / 7 - 1, 1)]
+  expect runs_of("0, 0", [1 << 32, 1 << 31]) fails TooLarge {}
+  expect runs_of("", [most, most, 0]) == []
+  expect runs_of("0:0", [most, most]) == []
+}
+
+test "runs are worked out one at a time" {
+  runs = parse("::2, ::2").resolve(Shape([1 << 31, 1 << 31])).runs()
+  expect runs.element_count == 1 << 60 and runs.get(3) == Run { start: 6, length: 1 }
+}
