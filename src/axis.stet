@@ -47,6 +47,9 @@ internal fn Axis.then(self, next: Axis) -> Axis? {
 // One axis that picks the same elements as this one and the next, if this one has no gaps and the
 // next is picked whole.
 internal fn Axis.joined_with(self, next: Axis) -> Axis? {
+  proved require @source.size * next.source.size <= Int.max_value()
+  claim if result is some(both) { is_join(both, self, next) }
+
   size = next.source.size
   if @span.step != 1 or next.span != Span(0, 1, size) { return none }
 
@@ -88,4 +91,17 @@ internal spec fn is_merger(merged: Axis?, outer: Axis, inner: Axis) -> Bool {
     and axis.source.size == outer.source.size
     and axis.span.count == inner.span.count
     and every i in 0..inner.span.count { axis.span.at(i) == outer.span.at(inner.span.at(i)) }
+}
+
+// Whether `both` runs through the whole of `inner` for each position of `outer`.
+internal spec fn is_join(both: Axis, outer: Axis, inner: Axis) -> Bool {
+  size = inner.source.size
+  outer.span.step == 1
+    and inner.span.step == 1
+    and both.span.step == 1
+    and inner.span.start == 0
+    and inner.span.count == size
+    and both.source.size == outer.source.size * size
+    and both.span.start == outer.span.start * size
+    and both.span.count == outer.span.count * size
 }
