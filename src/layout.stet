@@ -65,18 +65,18 @@ internal proof fn last_offset(axes: [Axis], axis: Axis, n: Int) {
     == offset_of(axes, n / axis.span.count) * axis.source.size + axis.span.at(n % axis.span.count)
 }
 
-internal proof fn split_offset(n: Int, rows: Int, width: Int) {
+pub proof fn split_offset(n: Int, rows: Int, width: Int) {
   require 0 <= rows, 0 <= width, 0 <= n < rows * width
   claim width > 0 and 0 <= n / width < rows and 0 <= n % width < width
 }
 
-internal proof fn join_offset(row: Int, column: Int, rows: Int, width: Int) {
+pub proof fn join_offset(row: Int, column: Int, rows: Int, width: Int) {
   require 0 <= row < rows, 0 <= column < width
   claim 0 <= row * width + column < rows * width
   claim (row * width + column) / width == row and (row * width + column) % width == column
 }
 
-internal proof fn span_is_inside(span: Span, size: Int, i: Int) {
+pub proof fn span_is_inside(span: Span, size: Int, i: Int) {
   require span.fits(size), 0 <= i < span.count
   claim 0 <= span.at(i) < size
 }

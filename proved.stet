@@ -1,0 +1,146 @@
+// This file is only here for its proofs, and the package's users can't import it.
+//
+// It says what the runs cover without using the order that they come in, so that a mistake in the
+// definition of that order can't hide a lost or a repeated element.
+
+import ./src/axis { Axis }
+import ./src/layout {
+  join_offset, offset_is_stored, offset_of, picked_count, span_is_inside, split_offset,
+  stored_count,
+}
+import ./src/runs { TooLarge }
+import ./src/span { Span }
+import ./src/view { View }
+
+// Lists every offset that a caller who follows the runs would read.
+pub fn offsets_read(view: View) -> List<Int> fails TooLarge {
+  // Every selected element is read, and no other is.
+  claim if succeeds {
+    every offset: Int { result.has(offset) == is_selected(view.axes, offset) }
+  }
+
+  // Nothing is read twice, or from outside the array.
+  claim if succeeds {
+    every j in 0..result.size {
+      every i in 0..j { result[i] != result[j] }
+    }
+  }
+
+  claim if succeeds {
+    every offset in result { 0 <= offset < stored_count(view.axes) }
+  }
+
+  // They're read in the result's order.
+  claim if succeeds {
+    result.size == picked_count(view.axes) and are_in_order(result, view.axes)
+  }
+
+  var runs = view.runs(), offsets = List<Int>()
+  loop {
+    invariant offsets.size == runs.position() and runs.element_count == picked_count(view.axes)
+    invariant every n in 0..runs.element_count { runs.offset_at(n) == offset_of(view.axes, n) }
+    invariant are_in_order(offsets, view.axes)
+
+    run = runs.next() else break
+    offsets += List.filled_by(run.length, i => run.start + i)
+  }
+
+  proof covers_once(offsets, view.axes)
+  offsets
+}
+
+// Whether each coordinate of the element at this offset is one that its axis's span has.
+pub spec fn is_selected(axes: [Axis], offset: Int) -> Bool {
+  last = axes.last() else return offset == 0
+  size = last.source.size
+  size > 0
+    and offset >= 0
+    and (any i in 0..last.span.count { last.span.at(i) == offset % size })
+    and is_selected(axes[..axes.size - 1], offset / size)
+}
+
+pub spec fn are_in_order(offsets: [Int], axes: [Axis]) -> Bool {
+  every n in 0..offsets.size { offsets[n] == offset_of(axes, n) }
+}
+
+// The inverse of offset_of: where a selected element is in the result.
+spec fn place_of(axes: [Axis], offset: Int) -> Int {
+  last = axes.last() else return 0
+  size = last.source.size
+  if size == 0 { return 0 }
+
+  place_of(axes[..axes.size - 1], offset / size) * last.span.count
+    + (offset % size - last.span.start) / last.span.step
+}
+
+proof fn covers_once(offsets: [Int], axes: [Axis]) {
+  require offsets.size == picked_count(axes), are_in_order(offsets, axes)
+  claim every offset: Int { offsets.has(offset) == is_selected(axes, offset) }
+  claim every j in 0..offsets.size {
+    every i in 0..j { offsets[i] != offsets[j] }
+  }
+
+  claim every offset in offsets { 0 <= offset < stored_count(axes) }
+
+  prove every n in 0..offsets.size {
+    is_selected(axes, offsets[n])
+      and place_of(axes, offsets[n]) == n
+      and 0 <= offsets[n] < stored_count(axes)
+  } by {
+    picked_is_selected(axes, n)
+    offset_is_stored(axes, n)
+  }
+
+  prove every offset: Int {
+    if is_selected(axes, offset) { offsets.has(offset) }
+  } by {
+    selected_is_picked(axes, offset)
+    prove offsets[place_of(axes, offset)] == offset
+  }
+}
+
+proof fn picked_is_selected(axes: [Axis], n: Int) {
+  require 0 <= n < picked_count(axes)
+  claim is_selected(axes, offset_of(axes, n)) and place_of(axes, offset_of(axes, n)) == n
+  decreases axes.size
+
+  if axes.last() is some(last) {
+    rest = axes[..axes.size - 1]
+    count = last.span.count
+    split_offset(n, picked_count(rest), count)
+    picked_is_selected(rest, n / count)
+    offset_is_stored(rest, n / count)
+    span_is_inside(last.span, last.source.size, n % count)
+    join_offset(
+      offset_of(rest, n / count),
+      last.span.at(n % count),
+      stored_count(rest),
+      last.source.size,
+    )
+    steps_to(last.span, n % count)
+  }
+}
+
+proof fn selected_is_picked(axes: [Axis], offset: Int) {
+  require is_selected(axes, offset)
+  claim 0 <= place_of(axes, offset) < picked_count(axes)
+  claim offset_of(axes, place_of(axes, offset)) == offset
+  decreases axes.size
+
+  if axes.last() is some(last) {
+    rest = axes[..axes.size - 1]
+    size = last.source.size
+    selected_is_picked(rest, offset / size)
+    column = (offset % size - last.span.start) / last.span.step
+    prove every i in 0..last.span.count {
+      if last.span.at(i) == offset % size { column == i }
+    } by {
+      steps_to(last.span, i)
+    }
+
+    prove 0 <= column < last.span.count and last.span.at(column) == offset % size
+    join_offset(place_of(rest, offset / size), column, picked_count(rest), last.span.count)
+  }
+}
+
+proof fn steps_to(span: Span, i: Int) { claim (span.at(i) - span.start) / span.step == i }
