@@ -44,6 +44,14 @@ internal fn Axis.then(self, next: Axis) -> Axis? {
   if next.role is :kept { Axis { role: :inserted, source: @source, span } } else { none }
 }
 
+// The same positions, from lowest to highest.
+internal fn Axis.forward(self) -> Axis {
+  if @span.step > 0 { return self }
+
+  last = @span.start + (@span.count - 1) * @span.step
+  Axis { ..self, span: Span(last, -@span.step, @span.count) }
+}
+
 // One axis that picks the same elements as this one and the next, if this one has no gaps and the
 // next is picked whole.
 internal fn Axis.joined_with(self, next: Axis) -> Axis? {

@@ -26,6 +26,7 @@ pub fn View.source(self) -> Shape {
 }
 
 // A start, step and count for each of the array's axes, including those that an index drops.
+// Inserted axes aren't among them, so ask the shape whether the result is empty.
 pub fn View.spans(self) -> List<Span> {
   @axes.filter_map(axis => if axis.role is :inserted { none } else { axis.span })
 }
@@ -45,6 +46,10 @@ pub fn View.select(self, selection: Selection) -> View fails ResolveError {
 // The runs to read from an array that's stored in row-major order. Reading them one after another
 // gives the result's elements in row-major order too.
 pub fn View.runs(self) -> Runs fails TooLarge { Runs(@axes) }
+
+// The same elements in storage order, with each backward axis turned around. Its runs only ever
+// move forward, and are as few as can be.
+pub fn View.forward(self) -> View { View(@axes.map(axis => axis.forward())) }
 
 // A selection that gives this view when it's resolved against the same shape. It has a term for
 // every axis, and no names.

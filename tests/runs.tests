@@ -21,13 +21,17 @@ fn grouped(offsets: [Int]) -> List<Run> {
   runs
 }
 
-test "the runs are the model's elements, in its order" {
+test "the runs are the model's elements, in its order or in storage's" {
   var rng = random.new(3), several = 0
   for _ in 0..30_000 {
     edges = random_edges(edit rng)
     words = random_words(edit rng, edges.size)
     expected = model.select(model.numbered(edges), words) else continue
-    runs = parse(model.notation(words)).resolve(shape_of(edges)).runs()
+    view = parse(model.notation(words)).resolve(shape_of(edges))
+    expect view.forward().runs().list() == grouped(expected.elements.sorted())
+    expect view.forward().shape() == view.shape()
+
+    runs = view.runs()
     expect runs.element_count == expected.elements.size
     found = (take runs).list()
     expect found == grouped(expected.elements)
@@ -50,6 +54,11 @@ test "a run carries on from the end of one row to the start of the next" {
 test "a backward range is read backward" {
   expect runs_of("::-1", [3]) == [(2, 1), (1, 1), (0, 1)]
   expect runs_of("::-1", [2, 3]) == [(3, 3), (0, 3)]
+}
+
+test "a backward range can be read forward in one run" {
+  view = parse("::-1, ::-1").resolve(Shape([1 << 31, 1 << 31]))
+  expect view.forward().runs().list() == [Run { start: 0, length: 1 << 62 }]
 }
 
 test "a single element has one run, and an empty result has none" {
