@@ -1,0 +1,29 @@
+// Runs the built package on inputs that are far larger than the tests'.
+
+import array_slice { Count, Shape, View, compose, parse }
+
+fn check(what: Str, view: View, run_count: Int, element_count: Int) {
+  started = Clock.monotonic()
+  var runs = 0, elements = 0
+  for run in view.runs() {
+    runs += 1
+    elements += run.length
+  }
+
+  Console.print("{what}: {runs.with_commas()} runs in {Clock.monotonic() - started}")
+  if (runs, elements) != (run_count, element_count) { panic("{what}: read {elements} elements") }
+}
+
+fn main() {
+  cube = Shape([1000, 1000, 100])
+  check("every other element", parse("..., ::2").resolve(cube), 50_000_000, 50_000_000)
+  check("short rows", parse("..., 1:3").resolve(Shape([4000, 5000, 4])), 20_000_000, 40_000_000)
+
+  // A long selection is parsed and composed in linear time, and doesn't slow each run down.
+  long = parse(":, {"newaxis, ".repeat(1_000_000)}::-1")
+  check("a million new axes", compose(long, parse("::2"), cube).resolve(cube), 500_000, 50_000_000)
+
+  // The blocks come in the order 1, 0, 3, 2 and so on, so each is a run of its own.
+  deep = Shape(List<Count>.filled(62, 2))
+  check("62 axes", parse("..., ::-1{", :".repeat(41)}").resolve(deep), 1 << 21, 1 << 62)
+}
