@@ -95,7 +95,6 @@ proof fn covers_once(offsets: [Int], axes: [Axis]) {
     if is_selected(axes, offset) { offsets.has(offset) }
   } by {
     selected_is_picked(axes, offset)
-    prove offsets[place_of(axes, offset)] == offset
   }
 }
 
@@ -107,16 +106,9 @@ proof fn picked_is_selected(axes: [Axis], n: Int) {
   if axes.last() is some(last) {
     rest = axes[..axes.size - 1]
     count = last.span.count
-    split_offset(n, picked_count(rest), count)
     picked_is_selected(rest, n / count)
     offset_is_stored(rest, n / count)
     span_is_inside(last.span, last.source.size, n % count)
-    join_offset(
-      offset_of(rest, n / count),
-      last.span.at(n % count),
-      stored_count(rest),
-      last.source.size,
-    )
     steps_to(last.span, n % count)
   }
 }
@@ -134,12 +126,7 @@ proof fn selected_is_picked(axes: [Axis], offset: Int) {
     column = (offset % size - last.span.start) / last.span.step
     prove every i in 0..last.span.count {
       if last.span.at(i) == offset % size { column == i }
-    } by {
-      steps_to(last.span, i)
     }
-
-    prove 0 <= column < last.span.count and last.span.at(column) == offset % size
-    join_offset(place_of(rest, offset / size), column, picked_count(rest), last.span.count)
   }
 }
 

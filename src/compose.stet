@@ -14,27 +14,23 @@ internal fn compose_axes(first: [Axis], second: [Axis]) -> List<Axis> {
 
   var axes = List<Axis>(), i: Size = 0, j: Size = 0
   while i < first.size or j < second.size {
-    invariant i <= first.size and j <= second.size and axes.size <= i + j
-    invariant all_before(second[j..]) == all_after(first[i..])
+    // The axes that are done have been composed, and those that are left still line up.
     invariant is_composition(axes, first[..i], second[..j])
+    invariant all_before(second[j..]) == all_after(first[i..])
 
     proof first_dimension(first[i..])
     proof first_dimension(second[j..])
     if i < first.size and first[i].role is :dropped {
       proof add_dropped(axes, first[..i], second[..j], first[i])
-      prove first[..i + 1] == first[..i] + [first[i]]
       axes.push(first[i])
       i += 1
     } else if second[j].role is :inserted {
       proof add_inserted(axes, first[..i], second[..j], second[j])
-      prove second[..j + 1] == second[..j] + [second[j]]
       axes.push(second[j])
       j += 1
     } else {
       merged = first[i].then(second[j])
       proof add_pair(axes, first[..i], second[..j], first[i], second[j], merged)
-      prove first[..i + 1] == first[..i] + [first[i]]
-      prove second[..j + 1] == second[..j] + [second[j]]
       if merged is some(axis) { axes.push(axis) }
       i += 1
       j += 1
@@ -62,14 +58,7 @@ proof fn add_dropped(axes: [Axis], first: [Axis], second: [Axis], axis: Axis) {
   require is_composition(axes, first, second), axis.role is :dropped
   claim is_composition(axes + [axis], first + [axis], second)
 
-  last_axis(axes, axis)
   last_axis(first, axis)
-  prove every n in 0..picked_count(second) {
-    offset_of(axes + [axis], n) == offset_of(first + [axis], offset_of(second, n))
-  } by {
-    last_offset(axes, axis, n)
-    last_offset(first, axis, offset_of(second, n))
-  }
 }
 
 proof fn add_inserted(axes: [Axis], first: [Axis], second: [Axis], axis: Axis) {
@@ -78,13 +67,6 @@ proof fn add_inserted(axes: [Axis], first: [Axis], second: [Axis], axis: Axis) {
 
   last_axis(axes, axis)
   last_axis(second, axis)
-  prove every n in 0..picked_count(second + [axis]) {
-    offset_of(axes + [axis], n) == offset_of(first, offset_of(second + [axis], n))
-  } by {
-    prove axis.span.count == 1 and axis.span.start == 0
-    last_offset(axes, axis, n)
-    last_offset(second, axis, n)
-  }
 }
 
 proof fn add_pair(
@@ -106,7 +88,6 @@ proof fn add_pair(
   )
 
   last_axis(first, outer)
-  last_axis(second, inner)
   if merged is some(axis) { last_axis(axes, axis) }
   prove every n in 0..picked_count(second + [inner]) {
     offset_of(if merged is some(axis) { axes + [axis] } else { axes }, n)
@@ -127,17 +108,8 @@ proof fn offset_in_turn(first: [Axis], second: [Axis], outer: Axis, inner: Axis,
       + outer.span.at(inner.span.at(n % inner.span.count))
 
   count = inner.span.count
-  split_offset(n, picked_count(second), count)
   offset_is_stored(second, n / count)
   span_is_inside(inner.span, inner.source.size, n % count)
-  join_offset(
-    offset_of(second, n / count),
-    inner.span.at(n % count),
-    stored_count(second),
-    inner.source.size,
-  )
-  last_offset(second, inner, n)
-  last_offset(first, outer, offset_of(second + [inner], n))
 }
 
 proof fn first_dimension(axes: [Axis]) {

@@ -38,15 +38,7 @@ pub proof fn offset_is_stored(axes: [Axis], n: Int) {
 
   if axes.last() is some(last) {
     rest = axes[..axes.size - 1]
-    split_offset(n, picked_count(rest), last.span.count)
     offset_is_stored(rest, n / last.span.count)
-    span_is_inside(last.span, last.source.size, n % last.span.count)
-    join_offset(
-      offset_of(rest, n / last.span.count),
-      last.span.at(n % last.span.count),
-      stored_count(rest),
-      last.source.size,
-    )
   }
 }
 

@@ -86,9 +86,9 @@ fn join_whole_axes(axes: [Axis]) -> List<Axis> {
   claim result.size > 0 and picks_the_same(result, axes)
 
   var joined = List<Axis>(), last = Axis.inserted(is_empty: false)
-  proof unit_picks_the_same(last)
   for at, axis in axes {
-    invariant joined.size <= at and picks_the_same(joined + [last], axes[..at])
+    // Joining changes how the axes so far are described, and not what they pick.
+    invariant picks_the_same(joined + [last], axes[..at])
 
     proof one_more_axis(axes, at)
     proof same_with_axis(joined + [last], axes[..at], axis)
@@ -148,9 +148,7 @@ pub Runs is Iterator {
     start = @offset
     var length = 0
     while @done < @element_count and @offset - start == length {
-      invariant @element_count == old @element_count and @axes == old @axes
       invariant length >= 0 and @done == old @done + length and (length > 0 or @offset == start)
-      invariant every n in old @done..@done { offset_of(@axes, n) == start + (n - old @done) }
       decreases @element_count - @done
 
       length += @advance()

@@ -76,7 +76,6 @@ proof fn resolves_back(axes: [Axis], terms: [Term]) {
     }
   } by {
     picks_match_dimensions(axes[..k], terms[..k])
-    dimension_at(axes, k)
   }
 }
 
@@ -88,9 +87,4 @@ proof fn picks_match_dimensions(axes: [Axis], terms: [Term]) {
   require terms.size == axes.size,
     every k in 0..axes.size { (terms[k] is :pick(_)) == (axes[k].role is not :inserted) }
   claim picks_in(terms) == all_before(axes).size
-}
-
-proof fn dimension_at(axes: [Axis], k: Int) {
-  require 0 <= k < axes.size, axes[k].role is not :inserted
-  claim all_before(axes).get(all_before(axes[..k]).size) == axes[k].source
 }
