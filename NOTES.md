@@ -14,3 +14,13 @@ SPEC.md is a brief, so these were decided here.
 4. The runs cover every selected element once, and no others.
 5. A selection that's written out as text reads back as the same selection.
 6. No text and no shape, however large its numbers, crashes the caller or gets an answer that has overflowed.
+
+## Other rules
+- An empty text selects the whole array. Spaces between tokens and a comma at the end are allowed, but square brackets aren't, since NumPy's users could mean a list of indexes by them.
+- A name needs no quotes if it's made of letters, ASCII digits and underscores, and doesn't start with a digit. Inside quotes, `""` stands for a quote. Names are compared exactly, case included.
+- Two axes can share a name, but picking by that name is then an error. So is naming an axis twice.
+- An inserted axis has no name. It goes where it stands among the positional terms, so named terms don't move it.
+- A range's numbers can be of any size, and those beyond 64 bits are written back as the nearest that fit. An index beyond 64 bits is a parse error.
+- An index outside its axis is an error even if another axis makes the result empty.
+- A span with fewer than two positions has a step of 1, and an empty one starts at 0.
+- When two selections are composed, the second is clipped and checked against the first one's result, and its errors count axes there.

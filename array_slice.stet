@@ -15,14 +15,12 @@ import ./src/shape
 import ./src/span
 import ./src/view
 
-pub type TooManyPicks = resolve.TooManyPicks
-
-pub type IndexOutside = resolve.IndexOutside
-
+// The array.
 pub type Count = span.Count
 pub type Dimension = shape.Dimension
 pub type Shape = shape.Shape
 
+// What the user asks for.
 pub type Selection = selection.Selection
 pub type Term = selection.Term
 pub type Pick = selection.Pick
@@ -31,12 +29,16 @@ pub type Range = span.Range
 pub type Step = span.Step
 pub type ParseError = scan.ParseError
 
+// What that comes to for one shape.
 pub type View = view.View
 pub type Axis = axis.Axis
 pub type Role = axis.Role
 pub type Span = span.Span
 pub type ResolveError = resolve.ResolveError
+pub type IndexOutside = resolve.IndexOutside
+pub type TooManyPicks = resolve.TooManyPicks
 
+// Where it is in storage.
 pub type Run = runs.Run
 pub type Runs = runs.Runs
 pub type TooLarge = runs.TooLarge
