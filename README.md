@@ -58,7 +58,7 @@ Runs are worked out one at a time, in 5 to 25 ns each, and take no more memory h
 - A range picks each step from its clipped start to its clipped stop, and nothing outside the axis.
 - Once each term has been matched to an axis, resolving fails exactly when an index is outside its axis. The matching is proved for selections that have no names.
 - The runs cover every selected element once and no others, in the result's order (proved.stet). No run could be joined to the next. They're refused only if something is selected from an array of more than 2^63 - 1 elements.
-- No call panics or overflows, and parsing always ends. Running out of memory isn't covered.
+- No call panics or overflows, and parsing, composing and finding the next run always end. Running out of memory isn't covered.
 
 ## What's only tested
 - What the parser reads from a text, and that a selection's text reads back the same.

@@ -68,5 +68,7 @@ pub fn compose(first: Selection, second: Selection, shape: Shape) -> Selection f
     fails
   }
 
+  claim terminates
+
   first.resolve(shape).select(second).selection()
 }

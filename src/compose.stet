@@ -13,12 +13,14 @@ import ./layout {
 internal fn compose_axes(first: [Axis], second: [Axis]) -> List<Axis> {
   proved require all_before(second) == all_after(first)
   claim is_composition(result, first, second)
+  claim terminates
 
   var axes = List<Axis>(), i: Size = 0, j: Size = 0
   while i < first.size or j < second.size {
     // The axes that are done have been composed, and those that are left still line up.
     invariant is_composition(axes, first[..i], second[..j])
     invariant all_before(second[j..]) == all_after(first[i..])
+    decreases first.size - i + second.size - j
 
     proof first_dimension(first[i..])
     proof first_dimension(second[j..])

@@ -129,6 +129,7 @@ fn find_offset(axes: [Axis], n: Count) -> Count {
 
 pub Runs is Iterator {
   fn next(edit self) -> Run? {
+    claim terminates
     claim (result is none) == (old @position() == @element_count)
     claim @element_count == old @element_count and @axes == old @axes
 

@@ -42,6 +42,8 @@ pub fn View.select(self, selection: Selection) -> View fails ResolveError {
     fails
   }
 
+  claim terminates
+
   View(compose_axes(@axes, selection.resolve(@shape()).axes))
 }
 

@@ -79,3 +79,10 @@ test "runs are worked out one at a time" {
   runs = parse("::2, ::2").resolve(Shape([1 << 31, 1 << 31])).runs()
   expect runs.element_count == 1 << 60 and runs.get(3) == Run { start: 6, length: 1 }
 }
+
+// Listing all of these would look like a hang, as it did to the fuzzer.
+test "a huge backward range has a run for each element" {
+  width = Int.max_value() / 49
+  runs = parse("6,1,::-1").resolve(Shape([7, 7, width])).runs()
+  expect runs.element_count == width and runs.get(2) == Run { start: 44 * width - 3, length: 1 }
+}
