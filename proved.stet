@@ -109,7 +109,6 @@ proof fn picked_is_selected(axes: [Axis], n: Int) {
     picked_is_selected(rest, n / count)
     offset_is_stored(rest, n / count)
     span_is_inside(last.span, last.source.size, n % count)
-    steps_to(last.span, n % count)
   }
 }
 
@@ -129,5 +128,3 @@ proof fn selected_is_picked(axes: [Axis], offset: Int) {
     }
   }
 }
-
-proof fn steps_to(span: Span, i: Int) { claim (span.at(i) - span.start) / span.step == i }

@@ -5,8 +5,6 @@ part of compose
 proof fn add_dropped(axes: [Axis], first: [Axis], second: [Axis], axis: Axis) {
   require is_composition(axes, first, second), axis.role is :dropped
   claim is_composition(axes + [axis], first + [axis], second)
-
-  last_axis(first, axis)
 }
 
 proof fn add_inserted(axes: [Axis], first: [Axis], second: [Axis], axis: Axis) {

@@ -65,7 +65,6 @@ proof fn same_when_joined(axes: [Axis], a: Axis, b: Axis, both: Axis, all: [Axis
   claim picks_the_same(axes + [both], all)
 
   last_axis(axes + [a], b)
-  prove picked_count(axes + [both]) == picked_count(axes + [a] + [b])
   prove every n in 0..picked_count(axes + [both]) {
     offset_of(axes + [both], n) == offset_of(axes + [a] + [b], n)
   } by {
