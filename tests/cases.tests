@@ -1,6 +1,6 @@
 // Inputs for the model and the package, and ways to compare their answers.
 
-import array_slice { Dimension, Shape, View }
+import array_slice { Dimension, Shape, Span, View }
 import random { Rng }
 import ./model { Array, Choice, Edge, Name, Word }
 
@@ -37,9 +37,16 @@ pub fn shape_of(edges: [Edge]) -> Shape {
   Shape { dimensions: edges.map(edge => Dimension { size: edge.size, name: edge.name?.name }) }
 }
 
-// Whether a view has the model's shape, and its spans lead to the model's elements.
+// Whether a view has the model's shape, and its spans have the model's positions and lead to the
+// model's elements.
 pub fn agrees(view: View, expected: Array) -> Bool {
-  view.shape() == shape_of(expected.edges) and offsets_by_spans(view) == expected.elements
+  view.shape() == shape_of(expected.edges)
+    and view.spans().map(positions_of) == expected.positions
+    and offsets_by_spans(view) == expected.elements
+}
+
+fn positions_of(span: Span) -> List<Int> {
+  List.filled_by(span.count, i => span.start + i * span.step)
 }
 
 fn offsets_by_spans(view: View) -> List<Int> {
@@ -48,9 +55,7 @@ fn offsets_by_spans(view: View) -> List<Int> {
   sizes = view.source().sizes()
   var offsets: List<Int> = [0]
   for axis, span in view.spans() {
-    offsets = offsets.flat_map(outer => {
-      List.filled_by(span.count, i => outer * sizes[axis] + span.start + i * span.step)
-    })
+    offsets = offsets.flat_map(outer => positions_of(span).map(at => outer * sizes[axis] + at))
   }
 
   offsets

@@ -11,12 +11,27 @@ pub type Word = choice(Choice) | by_name(Name, Choice) | dots | inserted | inser
 
 pub data Edge { size: Side, name: Name? = none }
 
-// The elements are in row-major order.
-pub data Array { edges: List<Edge>, elements: List<Int> }
+pub data Array {
+  edges: List<Edge>,
+
+  // They're in row-major order.
+  elements: List<Int>,
+
+  // Which axis of the original array each edge came from, or none if it was inserted.
+  origins: List<Int?>,
+
+  // The positions that are left of each of the original array's axes, even if no element is.
+  positions: List<List<Int>>,
+}
 
 // An array in which each element is its own offset in storage.
 pub fn numbered(edges: [Edge]) -> Array {
-  Array { edges, elements: List.filled_by(product(edges), offset => offset) }
+  Array {
+    edges,
+    elements: List.filled_by(product(edges), offset => offset),
+    origins: List<Int?>.filled_by(edges.size, axis => axis),
+    positions: edges.map(edge => List.filled_by(edge.size, position => position)),
+  }
 }
 
 fn product(edges: [Edge]) -> Int {
@@ -55,6 +70,7 @@ pub fn select(array: Array, words: [Word]) -> Array? {
         if index >= size or index < -size { return none }
         result = along(result, at, [index.floor_mod(size)])
         _ = result.edges.remove(at)
+        _ = result.origins.remove(at)
       }
       :choice(:stepped(start, stop, step)) => {
         result = along(result, at, positions(start, stop, step, result.edges[at].size))
@@ -62,6 +78,7 @@ pub fn select(array: Array, words: [Word]) -> Array? {
       }
       :inserted | :inserted_empty => {
         result.edges.insert(at, Edge { size: 1 })
+        result.origins.insert(at, none)
         if word is :inserted_empty { result = along(result, at, []) }
         at += 1
       }
@@ -112,8 +129,12 @@ fn positions(start: Int?, stop: Int?, step: Int, size: Int) -> List<Int> {
 // Keeps these positions of one axis.
 fn along(array: Array, axis: Int, kept: [Int]) -> Array {
   inner = product(array.edges[axis + 1..])
-  var result = Array { edges: array.edges, elements: [] }
+  var result = Array { ..array, elements: [] }
   result.edges[axis].size = kept.size
+  if array.origins[axis] is some(origin) {
+    result.positions[origin] = kept.map(position => array.positions[origin][position])
+  }
+
   for outer in 0..product(array.edges[..axis]) {
     for position in kept {
       start = (outer * array.edges[axis].size + position) * inner
