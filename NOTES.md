@@ -6,6 +6,7 @@ SPEC.md is a brief, so these were decided here.
 - **How do names and positions mix?** A name refers to one of the axes that the ellipsis stands for. If a term also reaches that axis by position, the selection is refused, since `0, time=1` could mean two things.
 - **How is the array stored?** Densely, in row-major order. Column-major and chunked storage aren't covered.
 - **In which order are the runs?** In the selection's, so that reading them one after another gives the result. A caller who wants the fewest reads has to ask for storage order.
+- **What are the spans if an inserted axis is empty?** They're all empty, so that a caller who follows them reads nothing. `newaxis` and then `1:`, on the shape (3), has the shape (0, 3) and one span, whose count is 0. `view.axes` still has the count of 3.
 
 ## Rules that must always hold
 1. A composed selection picks exactly the elements that the two would pick in turn, in the same order.
@@ -14,6 +15,7 @@ SPEC.md is a brief, so these were decided here.
 4. The runs cover every selected element once, and no others.
 5. A selection that's written out as text reads back as the same selection.
 6. No text and no shape, however large its numbers, crashes the caller or gets an answer that has overflowed.
+7. There's one span for each of the array's axes. If it has any, reading by them gives exactly the selected elements, in order.
 
 ## Other rules
 - An empty text selects the whole array. Spaces between tokens and a comma at the end are allowed, but square brackets aren't, since NumPy's users could mean a list of indexes by them.

@@ -44,12 +44,14 @@ Terms are separated by commas. Indexes and ranges mean what they do in NumPy.
 | `Shape([12, 180])`, `Shape.named(…)` | A shape. To name only some axes, fill in its `dimensions`. |
 | `selection.resolve(shape)` | A `View`, or it fails with a `ResolveError`. |
 | `view.shape()` | The result's shape. Axes keep their names. |
-| `view.spans()` | A start, step and count for each of the array's axes. `view.axes` has the inserted ones too, and says which are dropped. |
+| `view.spans()` | A start, step and count for each of the array's axes. They're all empty if an inserted axis is. `view.axes` has the inserted ones too, and says which are dropped. |
 | `view.select(selection)` | One view of the original array, for a further selection from this view's result. |
 | `view.selection()` | A selection that gives this view. |
 | `compose(first, second, shape)` | One selection that does the work of both, for that shape. |
 | `view.runs()` | An iterator of `Run { start, length }`, in elements, for row-major storage. Reading them in turn gives the result. Its `element_count` is their total length. |
 | `view.forward()` | The same elements with backward axes turned around. Its runs are in storage order, so `::-1` takes one read and not one for each element. |
+
+Reading by the spans gives the result, with one exception. An array with no axes has no spans, so only `view.shape()` and `view.runs()` show that `emptyaxis` selects nothing from it.
 
 Runs are worked out one at a time, in 5 to 25 ns each, and take no more memory however many there are.
 

@@ -28,9 +28,13 @@ pub fn View.source(self) -> Shape {
 }
 
 // A start, step and count for each of the array's axes, including those that an index drops.
-// Inserted axes aren't among them, so ask the shape whether the result is empty.
+// An inserted axis has no span, so if one is empty they all are, and a caller who follows them
+// reads nothing. An array with no axes has no spans to say that, so ask the shape.
 pub fn View.spans(self) -> List<Span> {
-  @axes.filter_map(axis => if axis.role is :inserted { none } else { axis.span })
+  is_emptied = @axes.any(axis => axis.role is :inserted and axis.span.count == 0)
+  @axes.filter_map(axis => {
+    if axis.role is :inserted { none } else if is_emptied { Span(0, 1, 0) } else { axis.span }
+  })
 }
 
 // Selects from this view's result, and returns a single view of the original array. An error is

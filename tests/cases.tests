@@ -41,7 +41,7 @@ pub fn shape_of(edges: [Edge]) -> Shape {
 // model's elements.
 pub fn agrees(view: View, expected: Array) -> Bool {
   view.shape() == shape_of(expected.edges)
-    and view.spans().map(positions_of) == expected.positions
+    and view.spans().map(positions_of) == model.positions_to_read(expected)
     and offsets_by_spans(view) == expected.elements
 }
 
@@ -50,9 +50,10 @@ fn positions_of(span: Span) -> List<Int> {
 }
 
 fn offsets_by_spans(view: View) -> List<Int> {
-  if view.shape().sizes().has(0) { return [] }
-
+  // An array with no axes has no span that could be empty.
   sizes = view.source().sizes()
+  if sizes.is_empty() and view.shape().sizes().has(0) { return [] }
+
   var offsets: List<Int> = [0]
   for axis, span in view.spans() {
     offsets = offsets.flat_map(outer => positions_of(span).map(at => outer * sizes[axis] + at))

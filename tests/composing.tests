@@ -49,6 +49,16 @@ test "an inserted axis can be dropped or emptied" {
   expect in_turn(Shape([3]), ["newaxis", "1:", "0"]) fails :outside(_)
 }
 
+test "the spans pick nothing once an inserted axis is empty" {
+  expect in_turn(Shape([3]), ["newaxis", "1:"]).spans() == [Span(0, 1, 0)]
+  expect in_turn(Shape([3, 4]), ["1, emptyaxis"]).spans() == [Span(0, 1, 0), Span(0, 1, 0)]
+  expect in_turn(Shape([]), ["emptyaxis"]).spans() == []
+}
+
+test "an empty range leaves the other axes' spans alone" {
+  expect in_turn(Shape([3, 4]), ["newaxis, 0:0"]).spans() == [Span(0, 1, 0), Span(0, 1, 4)]
+}
+
 test "huge steps don't overflow" {
   most = Int.max_value()
   expect in_turn(Shape([most]), ["::{most - 1}", "::-{most}"]).spans() == [Span(most - 1, 1, 1)]

@@ -20,7 +20,7 @@ pub data Array {
   // Which axis of the original array each edge came from, or none if it was inserted.
   origins: List<Int?>,
 
-  // The positions that are left of each of the original array's axes, even if no element is.
+  // The positions that have been kept of each of the original array's axes.
   positions: List<List<Int>>,
 }
 
@@ -32,6 +32,16 @@ pub fn numbered(edges: [Edge]) -> Array {
     origins: List<Int?>.filled_by(edges.size, axis => axis),
     positions: edges.map(edge => List.filled_by(edge.size, position => position)),
   }
+}
+
+// What there is to read of each of the original array's axes, which is nothing if an inserted axis
+// is empty.
+pub fn positions_to_read(array: Array) -> List<List<Int>> {
+  for at, edge in array.edges {
+    if edge.size == 0 and array.origins[at] is none { return List.filled(array.positions.size, []) }
+  }
+
+  array.positions
 }
 
 fn product(edges: [Edge]) -> Int {
