@@ -3,6 +3,7 @@
 // An element is known by its offset, which is how many elements come before it in row-major order.
 
 import ./axis { Axis, all_after, all_before }
+import ./shape { Dimension }
 import ./span { Span }
 
 // The number of elements in the array.
@@ -28,6 +29,22 @@ pub spec fn offset_of(axes: [Axis], n: Int) -> Int {
 
   row = offset_of(axes[..axes.size - 1], n / last.span.count)
   row * last.source.size + last.span.at(n % last.span.count)
+}
+
+// The number of elements that a caller reads by looping over each span in turn.
+pub spec fn count_by_spans(spans: [Span]) -> Int {
+  last = spans.last() else return 1
+  count_by_spans(spans[..spans.size - 1]) * last.count
+}
+
+// The offset of that caller's element number n, in an array with these dimensions.
+pub spec fn offset_by_spans(spans: [Span], dimensions: [Dimension], n: Int) -> Int {
+  span = spans.last() else return 0
+  dimension = dimensions.last() else return 0
+  if span.count == 0 { return 0 }
+
+  row = offset_by_spans(spans[..spans.size - 1], dimensions[..dimensions.size - 1], n / span.count)
+  row * dimension.size + span.at(n % span.count)
 }
 
 // Every element that's picked is in the array.

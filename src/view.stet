@@ -6,6 +6,7 @@ part lemmas/view
 
 import ./axis { Axis, all_before }
 import ./compose { compose_axes, is_composition }
+import ./layout { count_by_spans, offset_by_spans, offset_of, picked_count, split_offset }
 import ./resolve {
   ResolveError, are_resolved, has_index_outside, is_outside, is_resolved, picks_in,
 }
@@ -31,6 +32,26 @@ pub fn View.source(self) -> Shape {
 // An inserted axis has no span, so if one is empty they all are, and a caller who follows them
 // reads nothing. An array with no axes has no spans to say that, so ask the shape.
 pub fn View.spans(self) -> List<Span> {
+  spec dimensions = all_before(@axes)
+
+  // Each of the array's axes has one span, which is inside it.
+  claim result.size == dimensions.size
+  claim every i, span in result { span.fits(dimensions[i].size) }
+
+  // It's the one that was picked from that axis.
+  claim if has_empty_insertion(@axes) {
+    every span in result { span.count == 0 }
+  } else {
+    result == own_spans(@axes)
+  }
+
+  // Following the spans gives the result's elements in order, and no others.
+  claim if dimensions.size > 0 { count_by_spans(result) == picked_count(@axes) }
+  claim every n in 0..picked_count(@axes) {
+    offset_by_spans(result, dimensions, n) == offset_of(@axes, n)
+  }
+
+  proof own_spans_pick_the_same(@axes)
   is_emptied = @axes.any(axis => axis.role is :inserted and axis.span.count == 0)
   @axes.filter_map(axis => {
     if axis.role is :inserted { none } else if is_emptied { Span(0, 1, 0) } else { axis.span }
@@ -67,4 +88,15 @@ pub fn View.selection(self) -> Selection {
   terms = @axes.map(axis => axis.term())
   proof resolves_back(@axes, terms)
   Selection { leading: terms }
+}
+
+// The claims above are written in these terms.
+
+pub spec fn has_empty_insertion(axes: [Axis]) -> Bool {
+  any axis in axes { axis.role is :inserted and axis.span.count == 0 }
+}
+
+// What's picked from each of the array's own axes.
+pub spec fn own_spans(axes: [Axis]) -> [Span] {
+  axes.filter_map(axis => if axis.role is :inserted { none } else { axis.span })
 }

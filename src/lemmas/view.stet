@@ -1,6 +1,39 @@
-// Why a view's selection resolves back to that view.
+// Why a view's spans pick its elements, and why its selection resolves back to it.
 
 part of view
+
+proof fn own_spans_pick_the_same(axes: [Axis]) {
+  spec spans = own_spans(axes)
+  spec dimensions = all_before(axes)
+  claim spans.size == dimensions.size
+  claim every i, span in spans { span.fits(dimensions[i].size) }
+  claim picked_count(axes) == if has_empty_insertion(axes) { 0 } else { count_by_spans(spans) }
+  claim every n in 0..picked_count(axes) {
+    offset_by_spans(spans, dimensions, n) == offset_of(axes, n)
+  }
+
+  decreases axes.size
+
+  if axes.last() is some(last) {
+    rest = axes[..axes.size - 1]
+    own_spans_pick_the_same(rest)
+    prove axes == rest + [last]
+    prove has_empty_insertion(axes)
+      == (has_empty_insertion(rest) or (last.role is :inserted and last.span.count == 0))
+    if last.role is :inserted {
+      prove spans == own_spans(rest) and dimensions == all_before(rest)
+    } else {
+      prove spans == own_spans(rest) + [last.span]
+        and dimensions == all_before(rest) + [last.source]
+    }
+
+    prove every n in 0..picked_count(axes) {
+      offset_by_spans(spans, dimensions, n) == offset_of(axes, n)
+    } by {
+      split_offset(n, picked_count(rest), last.span.count)
+    }
+  }
+}
 
 proof fn resolves_back(axes: [Axis], terms: [Term]) {
   require terms.size == axes.size, every k in 0..axes.size { is_term_for(terms[k], axes[k]) }
