@@ -58,14 +58,15 @@ Runs are worked out one at a time, in 5 to 25 ns each, and take no more memory h
 ## What's proved
 - A composed view or selection has the shape that the two would give in turn, and picks the same elements in the same order. Composing fails exactly when one of the two would.
 - A range picks each step from its clipped start to its clipped stop, and nothing outside the axis.
-- Once each term has been matched to an axis, resolving fails exactly when an index is outside its axis. The matching is proved for selections that have no names.
+- The terms before the ellipsis go to the first axes, and those after it to the last. A pick by name goes to the one axis that has that name, and any other axis is kept whole.
+- Resolving fails exactly when there are more picks than axes, an index is outside its axis, or a name is given twice or doesn't belong to just one axis, which the ellipsis stands for.
 - `spans()` has one span for each of the array's axes, which stays inside it. It's the one that was picked from that axis, unless an inserted axis is empty. If the array has any axes, looping over the spans gives the result's elements in order, and no others.
 - The runs cover every selected element once and no others, in the result's order (proved.stet). No run could be joined to the next. They're refused only if something is selected from an array of more than 2^63 - 1 elements.
 - No call panics or overflows, and parsing, composing and finding the next run always end. Running out of memory isn't covered.
 
 ## What's only tested
 - What the parser reads from a text, and that a selection's text reads back the same.
-- Matching names to axes, which error is reported, and its wording.
+- Which error is reported, and its wording.
 - That `forward()` has the view's elements, in storage order.
 - That the proofs' definitions of a result's shape and of row-major order are the right ones.
 

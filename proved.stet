@@ -1,16 +1,60 @@
 // This file is only here for its proofs, and the package's users can't import it.
 //
 // It says what the runs cover without using the order that they come in, so that a mistake in the
-// definition of that order can't hide a lost or a repeated element.
+// definition of that order can't hide a lost or a repeated element. In the same way, it says what a
+// name picks without using the definition of matching.
 
-import ./src/axis { Axis }
+import ./src/axis { Axis, all_before }
 import ./src/layout {
   join_offset, offset_is_stored, offset_of, picked_count, span_is_inside, split_offset,
   stored_count,
 }
+import ./src/resolve {
+  has_its_axis, is_matched, is_resolved, picks_in, spelled_out, pick_named, is_only_axis_named,
+}
 import ./src/runs { TooLarge }
+import ./src/selection { NamedPick, Selection }
+import ./src/shape { Shape }
 import ./src/span { Span }
 import ./src/view { View }
+
+// A pick by name is never ambiguous, ignored or given to another axis: just one axis has that name,
+// and it gets that pick.
+pub proof fn name_picks_its_axis(selection: Selection, shape: Shape, k: Int) {
+  require 0 <= k < selection.named.size
+
+  spec named = selection.named[k]
+  claim if selection.resolve(shape) returns view {
+    shape.dimensions.count(dimension => dimension.name == named.name) == 1
+      and any axis in view.axes {
+        axis.source.name == named.name and is_resolved(axis, :pick(named.pick), axis.source)
+      }
+  }
+
+  if is_matched(selection, shape.dimensions) {
+    from = picks_in(selection.leading)
+    to = shape.dimensions.size - picks_in(selection.trailing)
+    prove has_its_axis(selection.named, k, shape.dimensions, from, to)
+    if shape.dimensions.find_where(dimension => dimension.name == named.name) is some(at) {
+      prove from <= at < to and is_only_axis_named(shape.dimensions, at, named.name)
+      count_differs_at(shape.dimensions, at, dimension => dimension.name == named.name, _ => false)
+      prove shape.dimensions.count(dimension => dimension.name == named.name) == 1
+      prove every j in 0..selection.named.size { j == k or selection.named[j].name != named.name }
+      pick_is_found(selection.named, k)
+      terms = spelled_out(selection, shape.dimensions)
+      place = selection.leading.size + at - from
+      prove terms[place] == :pick(named.pick)
+      middle = terms[selection.leading.size..place]
+      prove terms[..place] == selection.leading + middle
+      prove every term in middle { term is :pick(_) }
+      prove picks_in(middle) == at - from
+      prove picks_in(terms[..place]) == at
+      prove if selection.resolve(shape) returns view {
+        is_resolved(view.axes[place], :pick(named.pick), shape.dimensions[at])
+      }
+    }
+  }
+}
 
 // Lists every offset that a caller who follows the runs would read.
 pub fn offsets_read(view: View) -> List<Int> fails TooLarge {
@@ -127,4 +171,9 @@ proof fn selected_is_picked(axes: [Axis], offset: Int) {
       if last.span.at(i) == offset % size { column == i }
     }
   }
+}
+
+proof fn pick_is_found(named: [NamedPick], k: Int) {
+  require 0 <= k < named.size, every j in k + 1..named.size { named[j].name != named[k].name }
+  claim pick_named(named, named[k].name) == named[k].pick
 }

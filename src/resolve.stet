@@ -37,14 +37,8 @@ pub ResolveError is Shown {
 // Replaces the ellipsis and the names, to leave one pick for each of the shape's axes.
 internal fn spell_out(selection: Selection, shape: Shape) -> List<Term> fails ResolveError {
   claim if succeeds { pick_count(result) == shape.dimensions.size }
-  claim if selection.named.is_empty() {
-    spare = shape.dimensions.size - picks_in(selection.leading) - picks_in(selection.trailing)
-    if spare < 0 {
-      fails
-    } else {
-      succeeds and result == selection.leading + whole_axes(spare) + selection.trailing
-    }
-  }
+  claim succeeds == is_matched(selection, shape.dimensions)
+  claim if succeeds { result == spelled_out(selection, shape.dimensions) }
 
   rank = shape.dimensions.size
   front = pick_count(selection.leading)
@@ -54,7 +48,16 @@ internal fn spell_out(selection: Selection, shape: Shape) -> List<Term> fails Re
   }
 
   var middle = List<Pick?>.filled(rank - front - back, none)
-  for NamedPick { name, pick } in selection.named {
+  for done, NamedPick { name, pick } in selection.named {
+    invariant middle.size == rank - front - back
+    invariant every k in 0..done {
+      has_its_axis(selection.named, k, shape.dimensions, front, rank - back)
+    }
+
+    invariant every i in 0..middle.size {
+      middle[i] == pick_named(selection.named[..done], shape.dimensions[front + i].name)
+    }
+
     at = find_axis(shape, name) - front
     if not (0 <= at < middle.size) or middle[at] is not none { fail :picked_twice(name) }
     middle[at] = pick
@@ -66,6 +69,12 @@ internal fn spell_out(selection: Selection, shape: Shape) -> List<Term> fails Re
 fn pick_count(terms: [Term]) -> Size { terms.count(term => term is :pick(_)) }
 
 fn find_axis(shape: Shape, name: Str) -> Size fails ResolveError {
+  claim succeeds
+    == any at in 0..shape.dimensions.size { is_only_axis_named(shape.dimensions, at, name) }
+  claim if succeeds {
+    result < shape.dimensions.size and is_only_axis_named(shape.dimensions, result, name)
+  }
+
   first = shape.dimensions.find_where(each => each.name == name) else fail :unknown_name(name)
   if shape.dimensions[first + 1..].any(each => each.name == name) { fail :ambiguous_name(name) }
   first
@@ -117,8 +126,47 @@ internal fn resolve_terms(terms: [Term], dimensions: [Dimension]) -> List<Axis> 
 
 pub spec fn picks_in(terms: [Term]) -> Int { terms.count(term => term is :pick(_)) }
 
-pub spec fn whole_axes(count: Int) -> [Term] {
-  range_list(0, count).map(_ => Term.pick(:range(Range {})))
+// Whether there's an axis for each pick, whether it goes by position or by name.
+pub spec fn is_matched(selection: Selection, dimensions: [Dimension]) -> Bool {
+  from = picks_in(selection.leading)
+  to = dimensions.size - picks_in(selection.trailing)
+  from <= to and every k in 0..selection.named.size {
+    has_its_axis(selection.named, k, dimensions, from, to)
+  }
+}
+
+// Whether name number k is new, and belongs to just one axis, which is one of those in from..to.
+pub spec fn has_its_axis(
+  named: [NamedPick],
+  k: Int,
+  dimensions: [Dimension],
+  from: Int,
+  to: Int,
+) -> Bool {
+  (every j in 0..k { named[j].name != named[k].name })
+    and any at in from..to { is_only_axis_named(dimensions, at, named[k].name) }
+}
+
+pub spec fn is_only_axis_named(dimensions: [Dimension], at: Int, name: Str) -> Bool {
+  dimensions[at].name == name
+    and every other in 0..dimensions.size { other == at or dimensions[other].name != name }
+}
+
+// Each axis that the ellipsis stands for gets the pick that has its name, or else is kept whole.
+pub spec fn spelled_out(selection: Selection, dimensions: [Dimension]) -> [Term] {
+  from = picks_in(selection.leading)
+  to = dimensions.size - picks_in(selection.trailing)
+  middle = dimensions[from..to].map(
+    dimension => Term.pick(pick_named(selection.named, dimension.name) else :range(Range {}))
+  )
+  selection.leading + middle + selection.trailing
+}
+
+pub spec fn pick_named(named: [NamedPick], name: Text?) -> Pick? {
+  claim (result is none) == every each in named { name != each.name }
+
+  last = named.last() else return none
+  if name == last.name { last.pick } else { pick_named(named[..named.size - 1], name) }
 }
 
 // Each term has its axis, and each pick is applied to the next dimension.

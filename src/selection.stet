@@ -3,7 +3,9 @@
 must not panic
 
 import ./printer { selection_text }
-import ./resolve { ResolveError, are_resolved, has_index_outside, resolve_terms, spell_out }
+import ./resolve {
+  ResolveError, are_resolved, has_index_outside, is_matched, resolve_terms, spell_out, spelled_out,
+}
 import ./shape { Shape }
 import ./span { Range }
 import ./view { View }
@@ -35,7 +37,8 @@ pub fn Selection.resolve(self, shape: Shape) -> View fails ResolveError {
   claim if succeeds { result.source() == shape }
 
   // Once each pick has its axis, the only thing that can be wrong is an index outside it.
-  claim if spell_out(self, shape) returns terms {
+  claim if is_matched(self, shape.dimensions) {
+    terms = spelled_out(self, shape.dimensions)
     fails == has_index_outside(terms, shape.dimensions)
       and if succeeds { are_resolved(result.axes, terms, shape.dimensions) }
   } else {

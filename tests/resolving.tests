@@ -1,4 +1,4 @@
-import array_slice { Shape, View, parse }
+import array_slice { Dimension, Shape, View, parse }
 import random
 import ./cases { agrees, random_edges, random_words, shape_of }
 import ./model { Edge, Word }
@@ -64,4 +64,13 @@ test "an error says which axis is at fault" {
   expect outcome("x=0", grid) == `more than one axis is named "x"`
   expect outcome(each("time=0, time=0", "0, time=1", "time=0, ..., :, :, :"), grid)
     == `axis "time" is picked twice`
+}
+
+test "a shared name is refused however far apart its axes are" {
+  var shape = Shape { dimensions: List.filled_by(300, at => Dimension { size: 2, name: "a{at}" }) }
+  shape.dimensions[each(0, 1)].name = "x"
+  expect parse("x=0, a299=1").resolve(shape).shape().dimensions.size == 298
+
+  shape.dimensions[each(2, 5, 70, 299)].name = "x"
+  expect parse("x=0").resolve(shape) fails :ambiguous_name("x")
 }
