@@ -16,6 +16,8 @@ SPEC.md is a brief, so these were decided here.
 5. A selection that's written out as text reads back as the same selection.
 6. No text and no shape, however large its numbers, crashes the caller or gets an answer that has overflowed.
 7. There's one span for each of the array's axes. If it has any, reading by them gives exactly the selected elements, in order.
+8. A view's `forward()` has the same elements, and its runs are in storage order.
+9. A pick by name goes to the only axis that has that name, or is refused.
 
 ## Other rules
 - An empty text selects the whole array. Spaces between tokens and a comma at the end are allowed, but square brackets aren't, since NumPy's users could mean a list of indexes by them.

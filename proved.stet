@@ -4,7 +4,7 @@
 // definition of that order can't hide a lost or a repeated element. In the same way, it says what a
 // name picks without using the definition of matching.
 
-import ./src/axis { Axis, all_before }
+import ./src/axis { Axis, are_forward_of, is_forward_of }
 import ./src/layout {
   join_offset, offset_is_stored, offset_of, picked_count, span_is_inside, split_offset,
   stored_count,
@@ -12,7 +12,7 @@ import ./src/layout {
 import ./src/resolve {
   has_its_axis, is_matched, is_resolved, picks_in, spelled_out, pick_named, is_only_axis_named,
 }
-import ./src/runs { TooLarge }
+import ./src/runs { Run, TooLarge }
 import ./src/selection { NamedPick, Selection }
 import ./src/shape { Shape }
 import ./src/span { Span }
@@ -91,6 +91,60 @@ pub fn offsets_read(view: View) -> List<Int> fails TooLarge {
 
   proof covers_once(offsets, view.axes)
   offsets
+}
+
+// Lists the runs that a caller gets by asking for storage order.
+pub fn forward_runs(view: View) -> List<Run> fails TooLarge {
+  claim fails == (picked_count(view.axes) > 0 and stored_count(view.axes) > Int.max_value())
+
+  // They hold the elements that the view itself selects, and no others.
+  claim if succeeds {
+    every offset: Int {
+      is_in_a_run(result, offset) == is_selected(view.axes, offset)
+    }
+  }
+
+  // Each begins beyond the end of the one before, and there's a gap, so fewer runs wouldn't do.
+  claim if succeeds { are_rising_apart(result) }
+
+  forward = view.forward()
+  spec axes = forward.axes
+  proof forward_selects_the_same(axes, view.axes)
+  var runs = forward.runs(), found = List<Run>()
+  spec var offsets = List<Int>()
+  loop {
+    invariant offsets.size == runs.position() and runs.element_count == picked_count(axes)
+    invariant every n in 0..runs.element_count { runs.offset_at(n) == offset_of(axes, n) }
+    invariant are_in_order(offsets, axes)
+    invariant every offset: Int { is_in_a_run(found, offset) == offsets.has(offset) }
+    invariant are_rising_apart(found)
+    invariant if found.last() is some(last) and runs.position() < runs.element_count {
+      last.start + last.length < offset_of(axes, runs.position())
+    }
+
+    run = runs.next() else break
+    proof one_more_run(found, offsets, run)
+    found.push(run)
+    spec offsets += range_list(run.start, run.start + run.length)
+    prove offset_of(axes, runs.position() - 1) == run.start + run.length - 1
+    prove if runs.position() < runs.element_count {
+      offset_of(axes, runs.position() - 1) < offset_of(axes, runs.position())
+    } by {
+      offsets_rise(axes, runs.position())
+    }
+  }
+
+  proof covers_once(offsets, axes)
+  found
+}
+
+pub spec fn is_in_a_run(runs: [Run], offset: Int) -> Bool {
+  any run in runs { run.start <= offset < run.start + run.length }
+}
+
+pub spec fn are_rising_apart(runs: [Run]) -> Bool {
+  (every run in runs { run.length > 0 })
+    and every j in 1..runs.size { runs[j - 1].start + runs[j - 1].length < runs[j].start }
 }
 
 // Whether each coordinate of the element at this offset is one that its axis's span has.
@@ -176,4 +230,64 @@ proof fn selected_is_picked(axes: [Axis], offset: Int) {
 proof fn pick_is_found(named: [NamedPick], k: Int) {
   require 0 <= k < named.size, every j in k + 1..named.size { named[j].name != named[k].name }
   claim pick_named(named, named[k].name) == named[k].pick
+}
+
+proof fn one_more_run(runs: [Run], offsets: [Int], run: Run) {
+  require every offset: Int { is_in_a_run(runs, offset) == offsets.has(offset) }
+  claim every offset: Int {
+    is_in_a_run(runs + [run], offset)
+      == (offsets + range_list(run.start, run.start + run.length)).has(offset)
+  }
+
+  added = range_list(run.start, run.start + run.length)
+  prove every offset in run.start..run.start + run.length {
+    (offsets + added)[offsets.size + offset - run.start] == offset and (offsets + added).has(offset)
+  }
+}
+
+proof fn forward_selects_the_same(forward: [Axis], axes: [Axis]) {
+  require are_forward_of(forward, axes)
+  claim picked_count(forward) == picked_count(axes) and stored_count(forward) == stored_count(axes)
+  claim every offset: Int { is_selected(forward, offset) == is_selected(axes, offset) }
+  decreases axes.size
+
+  if axes.last() is some(last) {
+    forward_selects_the_same(forward[..axes.size - 1], axes[..axes.size - 1])
+    prove every offset: Int { is_selected(forward, offset) == is_selected(axes, offset) } by {
+      if last.source.size > 0 {
+        same_positions(forward[axes.size - 1], last, offset % last.source.size)
+      }
+    }
+  }
+}
+
+proof fn same_positions(forward: Axis, axis: Axis, position: Int) {
+  require is_forward_of(forward, axis)
+
+  spec count = axis.span.count
+  claim (any i in 0..count { forward.span.at(i) == position })
+    == (any i in 0..count { axis.span.at(i) == position })
+
+  prove every i in 0..count {
+    axis.span.at(i) == forward.span.at(if axis.span.step > 0 { i } else { count - 1 - i })
+  }
+}
+
+proof fn offsets_rise(axes: [Axis], n: Int) {
+  require 0 < n < picked_count(axes), every axis in axes { axis.span.step > 0 }
+  claim offset_of(axes, n - 1) < offset_of(axes, n)
+  decreases axes.size
+
+  if axes.last() is some(last) {
+    rest = axes[..axes.size - 1]
+    count = last.span.count
+    split_offset(n, picked_count(rest), count)
+    if n % count == 0 {
+      prove (n - 1) / count == n / count - 1 and (n - 1) % count == count - 1
+      offsets_rise(rest, n / count)
+      span_is_inside(last.span, last.source.size, count - 1)
+    } else {
+      prove (n - 1) / count == n / count and (n - 1) % count == n % count - 1
+    }
+  }
 }

@@ -46,6 +46,8 @@ internal fn Axis.then(self, next: Axis) -> Axis? {
 
 // The same positions, from lowest to highest.
 internal fn Axis.forward(self) -> Axis {
+  claim is_forward_of(result, self)
+
   if @span.step > 0 { return self }
 
   last = @span.start + (@span.count - 1) * @span.step
@@ -99,6 +101,22 @@ internal spec fn is_merger(merged: Axis?, outer: Axis, inner: Axis) -> Bool {
     and axis.source.size == outer.source.size
     and axis.span.count == inner.span.count
     and every i in 0..inner.span.count { axis.span.at(i) == outer.span.at(inner.span.at(i)) }
+}
+
+// Whether `forward` has the same positions as `axis`, from lowest to highest.
+pub spec fn is_forward_of(forward: Axis, axis: Axis) -> Bool {
+  count = axis.span.count
+  forward.role == axis.role
+    and forward.source == axis.source
+    and forward.span.count == count
+    and forward.span.step > 0
+    and every i in 0..count {
+      forward.span.at(i) == axis.span.at(if axis.span.step > 0 { i } else { count - 1 - i })
+    }
+}
+
+pub spec fn are_forward_of(forward: [Axis], axes: [Axis]) -> Bool {
+  forward.size == axes.size and every k in 0..axes.size { is_forward_of(forward[k], axes[k]) }
 }
 
 // Whether `both` runs through the whole of `inner` for each position of `outer`.

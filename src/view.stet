@@ -4,7 +4,7 @@ must not panic
 
 part lemmas/view
 
-import ./axis { Axis, all_before }
+import ./axis { Axis, all_after, all_before, are_forward_of }
 import ./compose { compose_axes, is_composition }
 import ./layout { count_by_spans, offset_by_spans, offset_of, picked_count, split_offset }
 import ./resolve {
@@ -78,7 +78,15 @@ pub fn View.runs(self) -> Runs fails TooLarge { Runs(@axes) }
 
 // The same elements in storage order, with each backward axis turned around. Its runs only ever
 // move forward, and are as few as can be.
-pub fn View.forward(self) -> View { View(@axes.map(axis => axis.forward())) }
+pub fn View.forward(self) -> View {
+  // What this means for the runs is in proved.stet.
+  claim are_forward_of(result.axes, @axes)
+  claim result.shape() == @shape() and result.source() == @source()
+
+  axes = @axes.map(axis => axis.forward())
+  proof forward_keeps_dimensions(axes, @axes)
+  View(axes)
+}
 
 // A selection that gives this view when it's resolved against the same shape. It has a term for
 // every axis, and no names.

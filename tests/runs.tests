@@ -61,6 +61,12 @@ test "a backward range can be read forward in one run" {
   expect view.forward().runs().list() == [Run { start: 0, length: 1 << 62 }]
 }
 
+test "a backward step of any size is turned around" {
+  step = each(2, 101, 1 << 32, Int.max_value() - 1)
+  view = parse("::-{step}").resolve(Shape([step + 1]))
+  expect view.forward().runs().map(run => (run.start, run.length)) == [(0, 1), (step, 1)]
+}
+
 test "a single element has one run, and an empty result has none" {
   expect runs_of(each("", "newaxis"), []) == [(0, 1)]
   expect runs_of(each("2:2", "emptyaxis", ":, 9:"), [4, 5]) == []

@@ -1,4 +1,4 @@
-// Why a view's spans pick its elements, and why its selection resolves back to it.
+// The reasons behind the claims on a view's spans, its selection and its forward form.
 
 part of view
 
@@ -61,4 +61,14 @@ proof fn picks_match_dimensions(axes: [Axis], terms: [Term]) {
   require terms.size == axes.size,
     every k in 0..axes.size { (terms[k] is :pick(_)) == (axes[k].role is not :inserted) }
   claim picks_in(terms) == all_before(axes).size
+}
+
+proof fn forward_keeps_dimensions(forward: [Axis], axes: [Axis]) {
+  require are_forward_of(forward, axes)
+  claim all_before(forward) == all_before(axes) and all_after(forward) == all_after(axes)
+  decreases axes.size
+
+  if axes.size > 0 {
+    forward_keeps_dimensions(forward[..axes.size - 1], axes[..axes.size - 1])
+  }
 }
