@@ -58,6 +58,9 @@ pub proof fn name_picks_its_axis(selection: Selection, shape: Shape, k: Int) {
 
 // Lists every offset that a caller who follows the runs would read.
 pub fn offsets_read(view: View) -> List<Int> fails TooLarge {
+  // Only an array whose offsets don't fit in an Int is refused.
+  claim fails == (picked_count(view.axes) > 0 and stored_count(view.axes) > Int.max_value())
+
   // Every selected element is read, and no other is.
   claim if succeeds {
     every offset: Int { result.has(offset) == is_selected(view.axes, offset) }

@@ -22,6 +22,12 @@ pub spec fn picked_count(axes: [Axis]) -> Int {
   picked_count(axes[..axes.size - 1]) * last.span.count
 }
 
+// The number of elements that a shape has room for.
+pub spec fn elements_in(dimensions: [Dimension]) -> Int {
+  last = dimensions.last() else return 1
+  elements_in(dimensions[..dimensions.size - 1]) * last.size
+}
+
 // The offset in the array of the element that has offset n in the result.
 pub spec fn offset_of(axes: [Axis], n: Int) -> Int {
   last = axes.last() else return 0

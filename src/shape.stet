@@ -11,15 +11,26 @@ pub data Shape { dimensions: List<Dimension> }
 
 // A shape whose axes have no names.
 pub fn Shape.new(sizes: [Count]) -> Shape {
+  claim result.sizes() == sizes and every dimension in result.dimensions { dimension.name is none }
+
   Shape { dimensions: sizes.map(size => Dimension { size }) }
 }
 
 // A shape from each axis's name and size, as in Shape.named([("lat", 180), ("lon", 360)]).
 pub fn Shape.named(axes: [(Str, Count)]) -> Shape {
+  claim result.dimensions.size == axes.size
+  claim every k, dimension in result.dimensions {
+    dimension.name == axes[k].0 and dimension.size == axes[k].1
+  }
+
   Shape { dimensions: axes.map(((name, size)) => Dimension { size, name }) }
 }
 
-pub fn Shape.sizes(self) -> List<Count> { @dimensions.map(dimension => dimension.size) }
+pub fn Shape.sizes(self) -> List<Count> {
+  claim result.size == @dimensions.size and every k, size in result { size == @dimensions[k].size }
+
+  @dimensions.map(dimension => dimension.size)
+}
 
 // As in "(time=12, 180, 360)".
 pub Shape is Shown {

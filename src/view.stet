@@ -6,7 +6,9 @@ part lemmas/view
 
 import ./axis { Axis, all_after, all_before, are_forward_of }
 import ./compose { compose_axes, is_composition }
-import ./layout { count_by_spans, offset_by_spans, offset_of, picked_count, split_offset }
+import ./layout {
+  elements_in, stored_count, count_by_spans, offset_by_spans, offset_of, picked_count, split_offset,
+}
 import ./resolve {
   ResolveError, are_resolved, has_index_outside, is_outside, is_resolved, picks_in,
 }
@@ -21,10 +23,26 @@ pub type View { pub readonly axes: List<Axis> }
 internal fn View.new(take axes: List<Axis>) -> View { View { axes } }
 
 // The shape of the result.
-pub fn View.shape(self) -> Shape { Shape { dimensions: @axes.filter_map(axis => axis.after()) } }
+pub fn View.shape(self) -> Shape {
+  // The other claims use this shape, so this one says what it is without calling Axis.after.
+  spec remaining = @axes.filter(axis => axis.role is not :dropped)
+  claim result.dimensions.size == remaining.size
+  claim every k, dimension in result.dimensions {
+    dimension.size == remaining[k].span.count and dimension.name == remaining[k].source.name
+  }
+
+  // It has room for exactly the elements that the runs hold.
+  claim elements_in(result.dimensions) == picked_count(@axes)
+
+  proof shapes_hold_the_elements(@axes)
+  Shape { dimensions: @axes.filter_map(axis => axis.after()) }
+}
 
 // The shape of the array that's selected from.
 pub fn View.source(self) -> Shape {
+  claim elements_in(result.dimensions) == stored_count(@axes)
+
+  proof shapes_hold_the_elements(@axes)
   Shape { dimensions: @axes.filter_map(axis => axis.before()) }
 }
 

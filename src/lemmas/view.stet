@@ -1,4 +1,4 @@
-// The reasons behind the claims on a view's spans, its selection and its forward form.
+// The reasons behind the claims on a view's shapes, spans, selection and forward form.
 
 part of view
 
@@ -71,4 +71,12 @@ proof fn forward_keeps_dimensions(forward: [Axis], axes: [Axis]) {
   if axes.size > 0 {
     forward_keeps_dimensions(forward[..axes.size - 1], axes[..axes.size - 1])
   }
+}
+
+proof fn shapes_hold_the_elements(axes: [Axis]) {
+  claim elements_in(all_before(axes)) == stored_count(axes)
+  claim elements_in(all_after(axes)) == picked_count(axes)
+  decreases axes.size
+
+  if axes.size > 0 { shapes_hold_the_elements(axes[..axes.size - 1]) }
 }
