@@ -71,4 +71,4 @@ Runs are worked out one at a time, in 5 to 25 ns each, and take no more memory h
 - Which error is reported, and its wording.
 - That the proofs' definition of row-major order is the right one.
 
-The tests compare the package with a plain model that moves real elements around (tests/model.tests).
+The tests compare the package with a plain model that moves real elements around (tests/model.tests), and the parser and printer with a plain reader (tests/reader.tests). The reader gets every text of up to five tokens, numbers of up to 100 bits, names from all over Unicode and selections of hundreds of terms.
