@@ -36,22 +36,14 @@ pub proof fn name_picks_its_axis(selection: Selection, shape: Shape, k: Int) {
     to = shape.dimensions.size - picks_in(selection.trailing)
     prove has_its_axis(selection.named, k, shape.dimensions, from, to)
     if shape.dimensions.find_where(dimension => dimension.name == named.name) is some(at) {
-      prove from <= at < to and is_only_axis_named(shape.dimensions, at, named.name)
       count_differs_at(shape.dimensions, at, dimension => dimension.name == named.name, _ => false)
-      prove shape.dimensions.count(dimension => dimension.name == named.name) == 1
-      prove every j in 0..selection.named.size { j == k or selection.named[j].name != named.name }
       pick_is_found(selection.named, k)
       terms = spelled_out(selection, shape.dimensions)
       place = selection.leading.size + at - from
       prove terms[place] == :pick(named.pick)
       middle = terms[selection.leading.size..place]
       prove terms[..place] == selection.leading + middle
-      prove every term in middle { term is :pick(_) }
-      prove picks_in(middle) == at - from
       prove picks_in(terms[..place]) == at
-      prove if selection.resolve(shape) returns view {
-        is_resolved(view.axes[place], :pick(named.pick), shape.dimensions[at])
-      }
     }
   }
 }
@@ -117,8 +109,9 @@ pub fn forward_runs(view: View) -> List<Run> fails TooLarge {
   spec var offsets = List<Int>()
   loop {
     invariant offsets.size == runs.position() and runs.element_count == picked_count(axes)
-    invariant every n in 0..runs.element_count { runs.offset_at(n) == offset_of(axes, n) }
     invariant are_in_order(offsets, axes)
+
+    // The runs so far hold the elements so far, and the next element lies beyond them all.
     invariant every offset: Int { is_in_a_run(found, offset) == offsets.has(offset) }
     invariant are_rising_apart(found)
     invariant if found.last() is some(last) and runs.position() < runs.element_count {
@@ -129,7 +122,6 @@ pub fn forward_runs(view: View) -> List<Run> fails TooLarge {
     proof one_more_run(found, offsets, run)
     found.push(run)
     spec offsets += range_list(run.start, run.start + run.length)
-    prove offset_of(axes, runs.position() - 1) == run.start + run.length - 1
     prove if runs.position() < runs.element_count {
       offset_of(axes, runs.position() - 1) < offset_of(axes, runs.position())
     } by {
@@ -284,13 +276,6 @@ proof fn offsets_rise(axes: [Axis], n: Int) {
   if axes.last() is some(last) {
     rest = axes[..axes.size - 1]
     count = last.span.count
-    split_offset(n, picked_count(rest), count)
-    if n % count == 0 {
-      prove (n - 1) / count == n / count - 1 and (n - 1) % count == count - 1
-      offsets_rise(rest, n / count)
-      span_is_inside(last.span, last.source.size, count - 1)
-    } else {
-      prove (n - 1) / count == n / count and (n - 1) % count == n % count - 1
-    }
+    if n % count == 0 { offsets_rise(rest, n / count) }
   }
 }

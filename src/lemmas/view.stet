@@ -17,15 +17,6 @@ proof fn own_spans_pick_the_same(axes: [Axis]) {
   if axes.last() is some(last) {
     rest = axes[..axes.size - 1]
     own_spans_pick_the_same(rest)
-    prove axes == rest + [last]
-    prove has_empty_insertion(axes)
-      == (has_empty_insertion(rest) or (last.role is :inserted and last.span.count == 0))
-    if last.role is :inserted {
-      prove spans == own_spans(rest) and dimensions == all_before(rest)
-    } else {
-      prove spans == own_spans(rest) + [last.span]
-        and dimensions == all_before(rest) + [last.source]
-    }
 
     prove every n in 0..picked_count(axes) {
       offset_by_spans(spans, dimensions, n) == offset_of(axes, n)
