@@ -1,4 +1,4 @@
-// What a view picks, defined for the claims on composing and on runs. Nothing here is compiled.
+// What a view picks, defined for the claims on composing, spans and runs. Nothing here is compiled.
 //
 // An element is known by its offset, which is how many elements come before it in row-major order.
 

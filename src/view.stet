@@ -7,7 +7,7 @@ part lemmas/view
 import ./axis { Axis, all_after, all_before, are_forward_of }
 import ./compose { compose_axes, is_composition }
 import ./layout {
-  elements_in, stored_count, count_by_spans, offset_by_spans, offset_of, picked_count, split_offset,
+  count_by_spans, elements_in, offset_by_spans, offset_of, picked_count, split_offset, stored_count,
 }
 import ./resolve {
   ResolveError, are_resolved, has_index_outside, is_outside, is_resolved, picks_in,
