@@ -56,6 +56,7 @@ Reading by the spans gives the result, with one exception. An array with no axes
 Runs are worked out one at a time, in 5 to 25 ns each, and take no more memory however many there are.
 
 ## What's proved
+These hold for every `Selection` and `Shape`, with any number of axes. They start from the `Selection`, and not from its text.
 - A composed view or selection has the shape that the two would give in turn, and picks the same elements in the same order. Composing fails exactly when one of the two would.
 - A range picks each step from its clipped start to its clipped stop, and nothing outside the axis.
 - The terms before the ellipsis go to the first axes, and those after it to the last. A pick by name goes to the one axis that has that name, and any other axis is kept whole.
@@ -69,6 +70,10 @@ Runs are worked out one at a time, in 5 to 25 ns each, and take no more memory h
 ## What's only tested
 - What the parser reads from a text, and that a selection's text reads back the same.
 - Which error is reported, and its wording.
+- Where a composed view's spans start and how they step, if it selects nothing.
 - That the proofs' definition of row-major order is the right one.
 
-The tests compare the package with a plain model that moves real elements around (tests/model.tests), and the parser and printer with a plain reader (tests/reader.tests). The reader gets every text of up to five tokens, numbers of up to 100 bits, names from all over Unicode and selections of hundreds of terms.
+The tests compare the package with a plain model that moves real elements around (tests/model.tests), and the parser and printer with a plain reader (tests/reader.tests). The reader gets every text of up to five tokens from a set of 13, numbers of up to 100 bits, names from all over Unicode and selections of hundreds of terms.
+
+## What's checked at run time
+A size can't be negative and a step can't be 0. If your own code builds a `Shape` or a `Range` that breaks this, it panics there, so pass numbers from outside through `Count.of` or `Step.of`. `parse` refuses a step of 0 with an error.
