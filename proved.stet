@@ -111,8 +111,10 @@ pub fn forward_runs(view: View) -> List<Run> fails TooLarge {
     invariant offsets.size == runs.position() and runs.element_count == picked_count(axes)
     invariant are_in_order(offsets, axes)
 
-    // The runs so far hold the elements so far, and the next element lies beyond them all.
+    // The runs so far hold the elements so far.
     invariant every offset: Int { is_in_a_run(found, offset) == offsets.has(offset) }
+
+    // They're in storage order, and the next element lies beyond them all.
     invariant are_rising_apart(found)
     invariant if found.last() is some(last) and runs.position() < runs.element_count {
       last.start + last.length < offset_of(axes, runs.position())
