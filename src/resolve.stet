@@ -156,8 +156,11 @@ pub spec fn is_only_axis_named(dimensions: [Dimension], at: Int, name: Str) -> B
 pub spec fn spelled_out(selection: Selection, dimensions: [Dimension]) -> [Term] {
   from = picks_in(selection.leading)
   to = dimensions.size - picks_in(selection.trailing)
+
+  // The code uses Range's defaults, so this doesn't, or it would share a slip in them.
+  whole = Range { start: none, stop: none, step: 1 }
   middle = dimensions[from..to].map(
-    dimension => Term.pick(pick_named(selection.named, dimension.name) else :range(Range {}))
+    dimension => Term.pick(pick_named(selection.named, dimension.name) else :range(whole))
   )
   selection.leading + middle + selection.trailing
 }
