@@ -26,5 +26,6 @@ SPEC.md is a brief, so these were decided here.
 - An inserted axis has no name. It goes where it stands among the positional terms, so named terms don't move it.
 - A range's numbers can be of any size, and those beyond 64 bits are written back as the nearest that fit. An index beyond 64 bits is a parse error.
 - An index outside its axis is an error even if another axis makes the result empty.
+- If a selection has several faults, one is reported: too many picks, or else the first bad name, or else the first axis whose index is outside it.
 - A span with fewer than two positions has a step of 1, and an empty one starts at 0.
 - When two selections are composed, the second is clipped and checked against the first one's result, and its errors count axes there.

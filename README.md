@@ -61,6 +61,7 @@ These hold for every `Selection` and `Shape`, with any number of axes. They star
 - A range picks each step from its clipped start to its clipped stop, and nothing outside the axis.
 - The terms before the ellipsis go to the first axes, and those after it to the last. A pick by name goes to the one axis that has that name, and any other axis is kept whole.
 - Resolving fails exactly when there are more picks than axes, an index is outside its axis, or a name is given twice or doesn't belong to just one axis, which the ellipsis stands for.
+- A `ResolveError` is true: the name, index, axis or count that it blames is at fault.
 - A result's shape has the count and the name of each axis that isn't dropped, and room for exactly the elements that are selected.
 - `spans()` has one span for each of the array's axes, which stays inside it. It's the one that was picked from that axis, unless an inserted axis is empty. If the array has any axes, looping over the spans gives the result's elements in order, and no others.
 - The runs cover every selected element once and no others, in the result's order (proved.stet). No run could be joined to the next. They're refused only if something is selected from an array of more than 2^63 - 1 elements.
@@ -69,7 +70,7 @@ These hold for every `Selection` and `Shape`, with any number of axes. They star
 
 ## What's only tested
 - What the parser reads from a text, and that a selection's text reads back the same.
-- Which error is reported, and its wording.
+- Which of several faults is reported, the wording of errors, and the column of a `ParseError`.
 - Where a composed view's spans start and how they step, if it selects nothing.
 - That the proofs' definition of row-major order is the right one.
 

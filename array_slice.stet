@@ -8,7 +8,7 @@ import scan
 import ./src/axis
 import ./src/compose as composing { is_composition }
 import ./src/parser
-import ./src/resolve
+import ./src/resolve { is_true_of }
 import ./src/runs
 import ./src/selection
 import ./src/shape
@@ -66,6 +66,15 @@ pub fn compose(first: Selection, second: Selection, shape: Shape) -> Selection f
     }
   } else {
     fails
+  }
+
+  // An error is about the first selection, unless that one resolves.
+  claim if fails ResolveError(error) {
+    if first.resolve(shape) returns outer {
+      is_true_of(error, second, outer.shape().dimensions)
+    } else {
+      is_true_of(error, first, shape.dimensions)
+    }
   }
 
   claim terminates

@@ -39,6 +39,7 @@ internal fn spell_out(selection: Selection, shape: Shape) -> List<Term> fails Re
   claim if succeeds { pick_count(result) == shape.dimensions.size }
   claim succeeds == is_matched(selection, shape.dimensions)
   claim if succeeds { result == spelled_out(selection, shape.dimensions) }
+  claim if fails ResolveError(error) { is_true_of(error, selection, shape.dimensions) }
 
   rank = shape.dimensions.size
   front = pick_count(selection.leading)
@@ -88,6 +89,9 @@ internal fn resolve_terms(terms: [Term], dimensions: [Dimension]) -> List<Axis> 
   }
 
   claim fails == has_index_outside(terms, dimensions)
+  claim if fails ResolveError(error) {
+    error is :outside(outside) and is_stray_index(outside, terms, dimensions)
+  }
 
   var axes = List<Axis>(), used: Size = 0
   for at, term in terms {
@@ -198,4 +202,39 @@ pub spec fn has_index_outside(terms: [Term], dimensions: [Dimension]) -> Bool {
 
 pub spec fn is_outside(term: Term, dimension: Dimension?) -> Bool {
   term is :pick(:index(index)) and dimension is some(axis) and not (-axis.size <= index < axis.size)
+}
+
+// Whether what an error says is so, and is a reason to refuse the selection.
+pub spec fn is_true_of(error: ResolveError, selection: Selection, dimensions: [Dimension]) -> Bool {
+  named = selection.named
+  from = picks_in(selection.leading)
+  to = dimensions.size - picks_in(selection.trailing)
+  match error {
+    :outside(outside) => is_matched(selection, dimensions)
+      and is_stray_index(outside, spelled_out(selection, dimensions), dimensions)
+    :too_many_picks(TooManyPicks { picks, axes }) => picks > axes
+      and picks == picks_in(selection.leading) + picks_in(selection.trailing)
+      and axes == dimensions.size
+    :unknown_name(name) => (any each in named { each.name == name })
+      and every dimension in dimensions { dimension.name != name }
+    :ambiguous_name(name) => (any each in named { each.name == name })
+      and any j in 0..dimensions.size {
+        dimensions[j].name == name and any i in 0..j { dimensions[i].name == name }
+      }
+
+    // The other pick is by name too, or else by position.
+    :picked_twice(name) => any k in 0..named.size {
+      named[k].name == name
+        and ((any j in 0..k { named[j].name == name })
+          or any at in 0..dimensions.size { dimensions[at].name == name and not (from <= at < to) })
+    }
+  }
+}
+
+// Whether the terms give this index to this axis, which has no such position.
+pub spec fn is_stray_index(outside: IndexOutside, terms: [Term], dimensions: [Dimension]) -> Bool {
+  term = Term.pick(:index(outside.index))
+  dimensions.get(outside.axis) == outside.dimension
+    and is_outside(term, outside.dimension)
+    and any k in 0..terms.size { terms[k] == term and picks_in(terms[..k]) == outside.axis }
 }

@@ -4,7 +4,8 @@ must not panic
 
 import ./printer { selection_text }
 import ./resolve {
-  ResolveError, are_resolved, has_index_outside, is_matched, resolve_terms, spell_out, spelled_out,
+  ResolveError, are_resolved, has_index_outside, is_matched, is_true_of, resolve_terms, spell_out,
+  spelled_out,
 }
 import ./shape { Shape }
 import ./span { Range }
@@ -44,6 +45,9 @@ pub fn Selection.resolve(self, shape: Shape) -> View fails ResolveError {
   } else {
     fails
   }
+
+  // An error never blames a name, an index or an axis that isn't at fault.
+  claim if fails ResolveError(error) { is_true_of(error, self, shape.dimensions) }
 
   View(resolve_terms(spell_out(self, shape), shape.dimensions))
 }

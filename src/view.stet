@@ -10,7 +10,7 @@ import ./layout {
   count_by_spans, elements_in, offset_by_spans, offset_of, picked_count, split_offset, stored_count,
 }
 import ./resolve {
-  ResolveError, are_resolved, has_index_outside, is_outside, is_resolved, picks_in,
+  ResolveError, are_resolved, has_index_outside, is_outside, is_resolved, is_true_of, picks_in,
 }
 import ./runs { Runs, TooLarge }
 import ./selection { Selection, Term }
@@ -85,6 +85,7 @@ pub fn View.select(self, selection: Selection) -> View fails ResolveError {
     fails
   }
 
+  claim if fails ResolveError(error) { is_true_of(error, selection, @shape().dimensions) }
   claim terminates
 
   View(compose_axes(@axes, selection.resolve(@shape()).axes))

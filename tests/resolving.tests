@@ -66,6 +66,13 @@ test "an error says which axis is at fault" {
     == `axis "time" is picked twice`
 }
 
+test "too many picks are reported before a bad name, and that before a bad index" {
+  grid = Shape.named([("x", 3), ("y", 3)])
+  expect outcome("z=0, 9, 9, 9", grid) == "the selection picks from 3 axes, but the array has 2"
+  expect outcome("9, z=0, x=0", grid) == `no axis is named "z"`
+  expect outcome("y=8, x=9", grid) == `index 9 is outside axis "x", whose size is 3`
+}
+
 test "a shared name is refused however far apart its axes are" {
   var shape = Shape { dimensions: List.filled_by(300, at => Dimension { size: 2, name: "a{at}" }) }
   shape.dimensions[each(0, 1)].name = "x"
