@@ -66,7 +66,7 @@ These hold for every `Selection` and `Shape`, with any number of axes. They star
 - `spans()` has one span for each of the array's axes, which stays inside it. It's the one that was picked from that axis, unless an inserted axis is empty. If the array has any axes, looping over the spans gives the result's elements in order, and no others.
 - The runs cover every selected element once and no others, in the result's order (proved.stet). No run could be joined to the next. They're refused only if something is selected from an array of more than 2^63 - 1 elements.
 - `forward()` keeps the shape, and its runs cover the same elements. Each starts beyond the end of the one before, with a gap between them, so they're in storage order and as few as can be (proved.stet).
-- No call panics or overflows, and parsing, composing and finding the next run always end. Running out of memory isn't covered.
+- No call panics or overflows, and parsing, composing and reading all of the runs always end. Running out of memory isn't covered.
 
 ## What's only tested
 - What the parser reads from a text, and that a selection's text reads back the same.

@@ -74,11 +74,15 @@ pub fn offsets_read(view: View) -> List<Int> fails TooLarge {
     result.size == picked_count(view.axes) and are_in_order(result, view.axes)
   }
 
+  // The runs come to an end. Endless ones would meet all of the claims above.
+  claim terminates
+
   var runs = view.runs(), offsets = List<Int>()
   loop {
     invariant offsets.size == runs.position() and runs.element_count == picked_count(view.axes)
     invariant every n in 0..runs.element_count { runs.offset_at(n) == offset_of(view.axes, n) }
     invariant are_in_order(offsets, view.axes)
+    decreases runs.element_count - runs.position()
 
     run = runs.next() else break
     offsets += List.filled_by(run.length, i => run.start + i)
@@ -102,6 +106,8 @@ pub fn forward_runs(view: View) -> List<Run> fails TooLarge {
   // Each begins beyond the end of the one before, and there's a gap, so fewer runs wouldn't do.
   claim if succeeds { are_rising_apart(result) }
 
+  claim terminates
+
   forward = view.forward()
   spec axes = forward.axes
   proof forward_selects_the_same(axes, view.axes)
@@ -119,6 +125,8 @@ pub fn forward_runs(view: View) -> List<Run> fails TooLarge {
     invariant if found.last() is some(last) and runs.position() < runs.element_count {
       last.start + last.length < offset_of(axes, runs.position())
     }
+
+    decreases runs.element_count - runs.position()
 
     run = runs.next() else break
     proof one_more_run(found, offsets, run)
