@@ -53,7 +53,7 @@ Terms are separated by commas. Indexes and ranges mean what they do in NumPy.
 
 Reading by the spans gives the result, with one exception. An array with no axes has no spans, so only `view.shape()` and `view.runs()` show that `emptyaxis` selects nothing from it.
 
-Runs are worked out one at a time, in 5 to 25 ns each, and take no more memory however many there are.
+Runs are worked out one at a time, and take no more memory however many there are. Each takes about 3 to 30 ns with up to four axes, and up to 8 ns more for each further axis.
 
 ## What's proved
 These hold for every `Selection` and `Shape`, with any number of axes. They start from the `Selection`, and not from its text.
@@ -78,3 +78,5 @@ The tests compare the package with a plain model that moves real elements around
 
 ## What's checked at run time
 A size can't be negative and a step can't be 0. If your own code builds a `Shape` or a `Range` that breaks this, it panics there, so pass numbers from outside through `Count.of` or `Step.of`. `parse` refuses a step of 0 with an error.
+
+A `Span` with fewer than two positions has a step of 1, and an empty one starts at 0. Changing a field so that this breaks panics too, as counting `span.count` down does. Loop with `for i in 0..span.count`, and make a new span with `Span(start, step, count)`.
