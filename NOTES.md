@@ -7,6 +7,10 @@ SPEC.md is a brief, so these were decided here.
 - **How is the array stored?** Densely, in row-major order. Column-major and chunked storage aren't covered.
 - **In which order are the runs?** In the selection's, so that reading them one after another gives the result. A caller who wants the fewest reads has to ask for storage order.
 - **What are the spans if an inserted axis is empty?** They're all empty, so that a caller who follows them reads nothing. `newaxis` and then `1:`, on the shape (3), has the shape (0, 3) and one span, whose count is 0. `view.axes` still has the count of 3.
+- **Should the spans be able to say that nothing is selected from an array with no axes?** They can't. On the shape (), `emptyaxis` and `...` both have no spans, so a caller who only follows them reads one element into a result that has room for none. The shape and the runs are right. `spans()` could return none for an empty result, but every caller would then have to handle that.
+- **Should a `Span`'s fields be read-only?** A caller can change them, and panics if the step or the start is then not the usual one for a span that short. Read-only fields would make that a compile error, and would also rule out `Span { … }` in callers.
+- **Should a name with combining marks need quotes?** It does, since marks aren't letters. That covers many words in Hindi, Tamil and Thai, and an ö that's written as two characters, and the error only says that "=" was expected. Marks could be allowed after the first letter.
+- **Should shapes and errors write names as the notation does?** They write them as they are. So a shape shows `sea level=3`, which needs quotes in a selection, and one axis named `a=1, b` looks like two. A control character in a name is escaped in a log, but not by `Console.print`.
 
 ## Rules that must always hold
 1. A composed selection picks exactly the elements that the two would pick in turn, in the same order.
