@@ -6,11 +6,6 @@ SPEC.md is a brief, so these were decided here.
 - **How do names and positions mix?** A name refers to one of the axes that the ellipsis stands for. If a term also reaches that axis by position, the selection is refused, since `0, time=1` could mean two things.
 - **How is the array stored?** Densely, in row-major order. Column-major and chunked storage aren't covered.
 - **In which order are the runs?** In the selection's, so that reading them one after another gives the result. A caller who wants the fewest reads has to ask for storage order.
-- **What are the spans if an inserted axis is empty?** They're all empty, so that a caller who follows them reads nothing. `newaxis` and then `1:`, on the shape (3), has the shape (0, 3) and one span, whose count is 0. `view.axes` still has the count of 3.
-- **Should the spans be able to say that nothing is selected from an array with no axes?** They can't. On the shape (), `emptyaxis` and `...` both have no spans, so a caller who only follows them reads one element into a result that has room for none. The shape and the runs are right. `spans()` could return none for an empty result, but every caller would then have to handle that.
-- **Should a `Span`'s fields be read-only?** A caller can change them, and panics if the step or the start is then not the usual one for a span that short. Read-only fields would make that a compile error, and would also rule out `Span { … }` in callers.
-- **Should a name with combining marks need quotes?** It does, since marks aren't letters. That covers many words in Hindi, Tamil and Thai, and an ö that's written as two characters, and the error only says that "=" was expected. Marks could be allowed after the first letter.
-- **Should shapes and errors write names as the notation does?** They write them as they are. So a shape shows `sea level=3`, which needs quotes in a selection, and one axis named `a=1, b` looks like two. A control character in a name is escaped in a log, but not by `Console.print`.
 
 ## Rules that must always hold
 1. A composed selection picks exactly the elements that the two would pick in turn, in the same order.
@@ -22,14 +17,22 @@ SPEC.md is a brief, so these were decided here.
 7. There's one span for each of the array's axes. If it has any, reading by them gives exactly the selected elements, in order.
 8. A view's `forward()` has the same elements, and its runs are in storage order.
 9. A pick by name goes to the only axis that has that name, or is refused.
+10. Any name that a shape or a resolve error shows can be copied as it stands into a selection, and is read there as that same name.
+11. A text that an earlier version parsed still parses to the same selection.
+12. A caller can't change a `Span`'s fields. Trying to is a compile error.
 
 ## Other rules
 - An empty text selects the whole array. Spaces between tokens and a comma at the end are allowed, but square brackets aren't, since NumPy's users could mean a list of indexes by them.
-- A name needs no quotes if it's made of letters, ASCII digits and underscores, and doesn't start with a digit. Inside quotes, `""` stands for a quote. Names are compared exactly, case included.
+- A name needs no quotes if it's made of letters, combining marks (Unicode's category M), ASCII digits and underscores, and doesn't start with a mark or a digit. Inside quotes, `""` stands for a quote.
+- Names are compared exactly, case included, so an ö that's one character and an ö that's two are different.
+- A selection's text and a shape's put a name in quotes only if it needs them, and a resolve error's always does. All three double a quote inside it. The names that they hold have no such quoting.
+- If a name without quotes isn't followed by `=`, the parse error says that a name needs quotes if it has spaces or punctuation. After a name in quotes, it only says that `=` was expected.
 - Two axes can share a name, but picking by that name is then an error. So is naming an axis twice.
 - An inserted axis has no name. It goes where it stands among the positional terms, so named terms don't move it.
 - A range's numbers can be of any size, and those beyond 64 bits are written back as the nearest that fit. An index beyond 64 bits is a parse error.
 - An index outside its axis is an error even if another axis makes the result empty.
 - If a selection has several faults, one is reported: too many picks, or else the first bad name, or else the first axis whose index is outside it.
 - A span with fewer than two positions has a step of 1, and an empty one starts at 0.
+- Every span is empty if an inserted axis is, so that a caller who follows them reads nothing. `newaxis` and then `1:`, on the shape (3), has the shape (0, 3) and one span, whose count is 0. `view.axes` still has the count of 3.
+- An array with no axes has no spans, even if `emptyaxis` selects nothing from it. Only the shape and the runs show that.
 - When two selections are composed, the second is clipped and checked against the first one's result, and its errors count axes there.
