@@ -37,6 +37,10 @@ Terms are separated by commas. Indexes and ranges mean what they do in NumPy.
 | `newaxis`, `None` | Inserts an axis of size 1. |
 | `emptyaxis` | Inserts an axis of size 0. Composing `newaxis` with `0:0` needs it. |
 
+A shape's text writes each name as a selection's does, in quotes only if it needs them, as in `("sea level"=3, lat=180)`. A `ResolveError`'s always puts it in quotes. Inside quotes, `""` stands for a quote. So a user can copy a name from either into a selection.
+
+The notation has no escapes, so a control character in a name, such as a newline, is written as it is. A log escapes those, and quotes too, so show users the text itself, as `Console.print` does.
+
 ## The calls
 | Call | What it returns |
 |-|-|
@@ -70,6 +74,7 @@ These hold for every `Selection` and `Shape`, with any number of axes. They star
 
 ## What's only tested
 - What the parser reads from a text, and that a selection's text reads back the same.
+- That a name in a shape's or an error's text can be copied into a selection.
 - Which of several faults is reported, the wording of errors, and the column of a `ParseError`.
 - Where a composed view's spans start and how they step, if it selects nothing.
 - That the proofs' definition of row-major order is the right one.

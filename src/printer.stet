@@ -16,9 +16,12 @@ internal fn selection_text(selection: Selection) -> Text {
   items.join(", ")
 }
 
-fn name_text(name: Str) -> Text {
-  if is_bare_name(name) { name } else { "\"{name.replace("\"", "\"\"")}\"" }
+// Shapes and errors write their names with these too, so that a user can copy one into a selection.
+internal fn name_text(name: Str) -> Text {
+  if is_bare_name(name) { name } else { quoted_name(name) }
 }
+
+internal fn quoted_name(name: Str) -> Text { "\"{name.replace("\"", "\"\"")}\"" }
 
 fn term_text(term: Term) -> Text {
   match term {

@@ -3,6 +3,7 @@
 must not panic
 
 import ./axis { Axis, all_before }
+import ./printer { quoted_name }
 import ./selection { NamedPick, Pick, Selection, Term }
 import ./shape { Dimension, Shape }
 import ./span { Count, Range, from_start }
@@ -22,14 +23,14 @@ pub ResolveError is Shown {
   fn text(self) -> Text {
     match self {
       :outside(IndexOutside { index, axis, dimension }) => {
-        label = if dimension.name is some(name) { "\"{name}\"" } else { "{axis}" }
+        label = if dimension.name is some(name) { quoted_name(name) } else { "{axis}" }
         "index {index} is outside axis {label}, whose size is {dimension.size}"
       }
       :too_many_picks(TooManyPicks { picks, axes }) =>
         "the selection picks from {picks.with_noun("axis", "axes")}, but the array has {axes}"
-      :unknown_name(name) => "no axis is named \"{name}\""
-      :ambiguous_name(name) => "more than one axis is named \"{name}\""
-      :picked_twice(name) => "axis \"{name}\" is picked twice"
+      :unknown_name(name) => "no axis is named {quoted_name(name)}"
+      :ambiguous_name(name) => "more than one axis is named {quoted_name(name)}"
+      :picked_twice(name) => "axis {quoted_name(name)} is picked twice"
     }
   }
 }

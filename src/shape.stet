@@ -2,6 +2,7 @@
 
 must not panic
 
+import ./printer { name_text }
 import ./span { Count }
 
 pub data Dimension { size: Count, name: Text? = none }
@@ -32,11 +33,12 @@ pub fn Shape.sizes(self) -> List<Count> {
   @dimensions.map(dimension => dimension.size)
 }
 
-// As in "(time=12, 180, 360)".
+// As in `(time=12, "sea level"=3, 360)`. A name is written as it is in a selection.
 pub Shape is Shown {
   fn text(self) -> Text {
     parts = @dimensions.map(dimension => {
-      if dimension.name is some(name) { "{name}={dimension.size}" } else { "{dimension.size}" }
+      name = dimension.name else return "{dimension.size}"
+      "{name_text(name)}={dimension.size}"
     })
 
     "({parts.join(", ")})"

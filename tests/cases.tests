@@ -1,6 +1,6 @@
 // Inputs for the model and the package, and ways to compare their answers.
 
-import array_slice { Dimension, Shape, Span, View }
+import array_slice { Dimension, Shape, Span, View, parse }
 import random { Rng }
 import ./model { Array, Choice, Edge, Name, Word }
 
@@ -35,6 +35,12 @@ fn random_bound(edit rng: Rng) -> Int? {
 
 pub fn shape_of(edges: [Edge]) -> Shape {
   Shape { dimensions: edges.map(edge => Dimension { size: edge.size, name: edge.name?.name }) }
+}
+
+// What a user would be shown: the result's shape, or the error.
+pub fn outcome(text: Str, shape: Shape) -> Text {
+  view = parse(text).resolve(shape) catch error { return "{error}" }
+  "{view.shape()}"
 }
 
 // Whether a view has the model's shape, and its spans have the model's positions and lead to the

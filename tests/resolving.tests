@@ -1,6 +1,6 @@
 import array_slice { Dimension, Shape, View, parse }
 import random
-import ./cases { agrees, random_edges, random_words, shape_of }
+import ./cases { agrees, outcome, random_edges, random_words, shape_of }
 import ./model { Edge, Word }
 
 // Returns whether the selection picked anything.
@@ -37,11 +37,6 @@ test "random selections agree with the model" {
   }
 
   expect 8_000 < picked < 16_000  // Both successes and errors have to be common.
-}
-
-fn outcome(text: Str, shape: Shape) -> Text {
-  view = parse(text).resolve(shape) catch error { return "{error}" }
-  "{view.shape()}"
 }
 
 test "names and positions can be mixed" {
