@@ -43,7 +43,10 @@ fn read_item(edit scanner: Scanner) -> Item fails ParseError {
   claim scanner.remaining() <= old scanner.remaining()
 
   if scanner.eat("...") { return :ellipsis }
-  if scanner.peek_byte() == '"' { return read_named(edit scanner, read_quoted(edit scanner)) }
+  if scanner.peek_byte() == '"' {
+    return read_named(edit scanner, read_quoted(edit scanner), is_quoted: true)
+  }
+
   if not (scanner.peek() is some(first) and starts_name(first)) {
     return :term(:pick(read_pick(edit scanner)))
   }
@@ -55,7 +58,7 @@ fn read_item(edit scanner: Scanner) -> Item fails ParseError {
     if word == "emptyaxis" { return :term(:empty_axis) }
   }
 
-  read_named(edit scanner, word)
+  read_named(edit scanner, word, is_quoted: false)
 }
 
 // Whether a name can be written without quotes.
@@ -82,10 +85,14 @@ fn read_quoted(edit scanner: Scanner) -> Text fails ParseError {
   }
 }
 
-fn read_named(edit scanner: Scanner, name: Str) -> Item fails ParseError {
+fn read_named(edit scanner: Scanner, name: Str, is_quoted: Bool) -> Item fails ParseError {
   claim scanner.remaining() <= old scanner.remaining()
 
-  if not scanner.eat_token("=") { fail scanner.error("expected \"=\" after an axis's name") }
+  if not scanner.eat_token("=") {
+    hint = if is_quoted { "" } else { ", which needs quotes if it has spaces or punctuation" }
+    fail scanner.error("expected \"=\" after an axis's name{hint}")
+  }
+
   :named(NamedPick { name, pick: read_pick(edit scanner) })
 }
 

@@ -53,8 +53,18 @@ test "an error says what's wrong, and where" {
   expect complaint(each("1.5", "1e3", "1x=0")) == "2: expected a comma"
   expect complaint("1:2:3:4") == "6: expected a comma"
   expect complaint(each("1:-", "1:- 2", "1:--2")) == "4: expected a digit"
-  expect complaint("höhe") == `5: expected "=" after an axis's name`
-  expect complaint(`"None"`) == `7: expected "=" after an axis's name`
   expect complaint(`0, "a""=1`) == "4: this quote is never closed"
   expect complaint("0, 9223372036854775808") == "4: this index is outside any array"
+}
+
+test "a missing = suggests quotes, unless the name has them" {
+  plain = `expected "=" after an axis's name`
+  hinted = "{plain}, which needs quotes if it has spaces or punctuation"
+  expect complaint(each("sea level=0", "höhe")) == "5: {hinted}"
+  expect complaint("x-ray=0") == "2: {hinted}"
+  expect complaint(`"sea level" 0`) == "13: {plain}"
+  expect complaint(`"None"`) == "7: {plain}"
+
+  // These words are terms, unless an = follows.
+  expect complaint("None x=0") == "6: expected a comma"
 }
