@@ -37,6 +37,8 @@ Terms are separated by commas. Indexes and ranges mean what they do in NumPy.
 | `newaxis`, `None` | Inserts an axis of size 1. |
 | `emptyaxis` | Inserts an axis of size 0. Composing `newaxis` with `0:0` needs it. |
 
+A name needs no quotes if it starts with a letter or an underscore, and has only those, ASCII digits and combining marks, as `พื้น` does. Names are compared exactly, so an ö that's one character and an ö that's two are different.
+
 A shape's text writes each name as a selection's does, in quotes only if it needs them, as in `("sea level"=3, lat=180)`. A `ResolveError`'s always puts it in quotes. Inside quotes, `""` stands for a quote. So a user can copy a name from either into a selection.
 
 The notation has no escapes, so a control character in a name, such as a newline, is written as it is. A log escapes those, and quotes too, so show users the text itself, as `Console.print` does.

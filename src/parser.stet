@@ -68,7 +68,12 @@ internal fn is_bare_name(name: Str) -> Bool {
 
 fn starts_name(c: Char) -> Bool { c == '_' or unicode.is_letter(c) }
 
-fn continues_name(c: Char) -> Bool { starts_name(c) or c.is_digit() }
+fn continues_name(c: Char) -> Bool { starts_name(c) or c.is_digit() or is_mark(c) }
+
+// Scripts such as Tamil and Thai write vowels and tones with combining marks.
+fn is_mark(c: Char) -> Bool {
+  unicode.category(c) is :nonspacing_mark | :spacing_mark | :enclosing_mark
+}
 
 // Inside the quotes, two quotes stand for one.
 fn read_quoted(edit scanner: Scanner) -> Text fails ParseError {

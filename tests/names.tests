@@ -1,6 +1,7 @@
 // How names are shown to users, and what happens when they type them back.
 
-import array_slice { Dimension, NamedPick, Selection, Shape, parse }
+import array_slice { Dimension, NamedPick, Run, Selection, Shape, parse }
+import unicode
 import ./cases { outcome }
 import ./reader { read_selection }
 
@@ -63,10 +64,66 @@ fn between(text: Str, before: Str, after: Str) -> Text {
 test "any name that's shown can be copied into a selection" (name: Text) { check_copies(name) }
 
 test "a name that looks like notation can be copied into a selection" {
-  pieces: List<Text> = ["", "x", "None", "1", " ", "\"", "=", ",", "...", ")", "\\", "\n", "é"]
+  pieces: List<Text> = [
+    "",
+    "x",
+    "None",
+    "1",
+    " ",
+    "\"",
+    "=",
+    ",",
+    "...",
+    ")",
+    "\\",
+    "\n",
+    "é",
+    "\u{308}",
+  ]
   for first in pieces {
     for second in pieces {
       for third in pieces { check_copies("{first}{second}{third}") }
     }
   }
+}
+
+test "words with combining marks need no quotes" {
+  grid = Shape.named([("நேரம்", 4), ("พื้น", 5)])
+  selection = parse(each("พื้น=1:3, நேரம்=-1", `"พื้น"=1:3, "நேரம்"=-1`))
+  expect "{selection}" == "พื้น=1:3, நேரம்=-1"
+
+  view = selection.resolve(grid)
+  expect "{view.shape()}" == "(พื้น=2)"
+  expect view.runs().list() == [Run { start: 16, length: 2 }]
+  expect outcome("ऊँचाई=1:", Shape.named([("ऊँचाई", 3)])) == "(ऊँचाई=2)"
+}
+
+test "a letter with a mark isn't the one character that looks the same" {
+  expect parse("ho\u{308}he=0").resolve(Shape.named([("h\u{f6}he", 3)])) fails :unknown_name(
+    "ho\u{308}he"
+  )
+}
+
+test "a mark after one of the notation's words makes a name" {
+  name = "{each("None", "newaxis", "emptyaxis")}\u{308}"
+  expect parse("{name}=0").named == [NamedPick { name, pick: :index(0) }]
+  expect parse(name) fails _
+}
+
+test "a name needs quotes if it starts with a mark, and not if one comes later" {
+  var marks = 0
+  for code in 0..0x110000 {
+    c = Char.of(u32(code)) else continue
+    if not unicode.category(c).label.starts_with("M") { continue }
+    marks += 1
+
+    expect "{parse("\"a{c}\"=0")}" == "a{c}=0"
+    check_copies("a{c}")
+
+    expect parse("{c}a=0") fails _
+    expect "{parse("\"{c}a\"=0")}" == "\"{c}a\"=0"
+    check_copies("{c}a")
+  }
+
+  expect marks > 2_000
 }

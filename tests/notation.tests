@@ -83,7 +83,11 @@ fn random_name(edit rng: Rng) -> Text {
   for _ in 0..rng.below(1 << rng.below(9)) {
     name += one_of(
       edit rng,
-      if is_quoted { ["x", " ", ",", "=", ":", `""`] } else { ["x", "Y", "9", "_", "é", "軸"] },
+      if is_quoted {
+        ["x", " ", ",", "=", ":", `""`]
+      } else {
+        ["x", "Y", "9", "_", "é", "軸", "\u{308}"]
+      },
     )
   }
 

@@ -48,9 +48,11 @@ fn read_name(text: Str) -> Text? {
   }
 
   first = try text.chars.first()
-  is_word = text.chars.all(c => c is '0'..='9' | '_' or unicode.is_letter(c))
-  if is_word and first is not '0'..='9' { text } else { none }
+  is_word = text.chars.all(c => c is '0'..='9' | '_' or unicode.is_letter(c) or is_mark(c))
+  if is_word and first is not '0'..='9' and not is_mark(first) { text } else { none }
 }
+
+fn is_mark(c: Char) -> Bool { unicode.category(c).label.starts_with("M") }
 
 fn read_term(text: Str) -> Term? {
   match text {
