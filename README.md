@@ -59,6 +59,8 @@ The notation has no escapes, so a control character in a name, such as a newline
 
 Reading by the spans gives the result, with one exception. An array with no axes has no spans, so only `view.shape()` and `view.runs()` show that `emptyaxis` selects nothing from it.
 
+A `Span` with fewer than two positions has a step of 1, and an empty one starts at 0. Its fields are read-only, so `span.count -= 1` doesn't compile. Loop with `for i in 0..span.count`, and make a new span with `Span(start, step, count)`. Spans can be compared, printed, and saved as `Json` or `Bytes`.
+
 Runs are worked out one at a time, and take no more memory however many there are. Each takes about 3 to 30 ns with up to four axes, and up to 8 ns more for each further axis.
 
 ## What's proved
@@ -77,6 +79,7 @@ These hold for every `Selection` and `Shape`, with any number of axes. They star
 ## What's only tested
 - What the parser reads from a text, and that a selection's text reads back the same.
 - That a name in a shape's or an error's text can be copied into a selection.
+- That a caller who changes a `Span`'s field gets a compile error (test/read_only_span.sh).
 - Which of several faults is reported, the wording of errors, and the column of a `ParseError`.
 - Where a composed view's spans start and how they step, if it selects nothing.
 - That the proofs' definition of row-major order is the right one.
@@ -84,6 +87,4 @@ These hold for every `Selection` and `Shape`, with any number of axes. They star
 The tests compare the package with a plain model that moves real elements around (tests/model.tests), and the parser and printer with a plain reader (tests/reader.tests). The reader gets every text of up to five tokens from a set of 13, numbers of up to 100 bits, names from all over Unicode and selections of hundreds of terms.
 
 ## What's checked at run time
-A size can't be negative and a step can't be 0. If your own code builds a `Shape` or a `Range` that breaks this, it panics there, so pass numbers from outside through `Count.of` or `Step.of`. `parse` refuses a step of 0 with an error.
-
-A `Span` with fewer than two positions has a step of 1, and an empty one starts at 0. Changing a field so that this breaks panics too, as counting `span.count` down does. Loop with `for i in 0..span.count`, and make a new span with `Span(start, step, count)`.
+A size can't be negative and a step can't be 0. If your own code builds a `Shape`, a `Range` or a `Span` that breaks this, it panics there, so pass numbers from outside through `Count.of` or `Step.of`. `parse` refuses a step of 0 with an error.

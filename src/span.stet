@@ -2,6 +2,9 @@
 
 must not panic
 
+import bytes { Bytes }
+import json { Json }
+
 // A number of positions or elements.
 pub type Count = Int where it >= 0
 
@@ -9,9 +12,12 @@ pub type Step = Int where it != 0
 
 // The positions start, start + step and so on, of which there are `count`. The same positions
 // always make an equal Span, since the step is 1 if there's no second one, and the start is 0 if
-// there's no first.
-pub data Span { start: Count, step: Step, count: Count }
+// there's no first. Changing one field could break that and panic, so they're read-only.
+pub data Span { pub readonly start: Count, pub readonly step: Step, pub readonly count: Count }
   where if count <= 1 { step == 1 }, if count == 0 { start == 0 }
+
+// With read-only fields, callers need this line to save a span inside a record of their own.
+pub Span is Json, Bytes
 
 pub fn Span.new(start: Count, step: Step, count: Count) -> Span {
   Span { start: if count == 0 { 0 } else { start }, step: if count <= 1 { 1 } else { step }, count }
