@@ -14,6 +14,16 @@ fn check(what: Str, view: View, run_count: Int, element_count: Int) {
   if (runs, elements) != (run_count, element_count) { panic("{what}: read {elements} elements") }
 }
 
+// Copies a name from a shape's text into a selection, which has to find that axis.
+fn check_name(what: Str, name: Str) {
+  started = Clock.monotonic()
+  shape = Shape.named([(name, 3)])
+  shown = "{shape}"
+  view = parse("{shown.trim_prefix("(").trim_suffix("=3)")}=1:").resolve(shape)
+  Console.print("{what}: {name.size.with_commas()} bytes in {Clock.monotonic() - started}")
+  if view.shape() != Shape.named([(name, 2)]) { panic("{what}: picked from another axis") }
+}
+
 fn main() {
   cube = Shape([1000, 1000, 100])
   check("every other element", parse("..., ::2").resolve(cube), 50_000_000, 50_000_000)
@@ -26,4 +36,7 @@ fn main() {
   // The blocks come in the order 1, 0, 3, 2 and so on, so each is a run of its own.
   deep = Shape(List<Count>.filled(62, 2))
   check("62 axes", parse("..., ::-1{", :".repeat(41)}").resolve(deep), 1 << 21, 1 << 62)
+
+  check_name("a name with marks", "พื้น".repeat(4_000_000))
+  check_name("a name with quotes", `a"`.repeat(25_000_000))
 }
