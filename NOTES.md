@@ -4,7 +4,7 @@
 SPEC.md is a brief, so these were decided here.
 - **Whose rules do ranges follow?** Python's and NumPy's, which the brief's examples look like: positions start at 0, a range stops before its end, and a negative step goes backward.
 - **How do names and positions mix?** A name refers to one of the axes that the ellipsis stands for. If a term also reaches that axis by position, the selection is refused, since `0, time=1` could mean two things.
-- **How is the array stored?** Densely, in row-major order. Column-major and chunked storage aren't covered.
+- **How is the array stored?** In row-major order, either densely or in chunks of one size. Column-major storage isn't covered.
 - **In which order are the runs?** In the selection's, so that reading them one after another gives the result. A caller who wants the fewest reads has to ask for storage order.
 
 ## Rules that must always hold
@@ -13,13 +13,15 @@ SPEC.md is a brief, so these were decided here.
 3. A single index outside the array is an error, and one inside it never is.
 4. The runs cover every selected element once, and no others.
 5. A selection that's written out as text reads back as the same selection.
-6. No text and no shape, however large its numbers, crashes the caller or gets an answer that has overflowed.
+6. No text, shape or chunk size, however large its numbers, crashes the caller or gets an answer that has overflowed.
 7. There's one span for each of the array's axes. If it has any, reading by them gives exactly the selected elements, in order.
 8. A view's `forward()` has the same elements, and its runs are in storage order.
 9. A pick by name goes to the only axis that has that name, or is refused.
 10. Any name that a shape or a resolve error shows can be copied as it stands into a selection, and is read there as that same name.
 11. A text that an earlier version parsed still parses to the same selection.
 12. A caller can't change a `Span`'s fields. Trying to is a compile error.
+13. Copying every piece from its chunk to its place gives exactly the view's result, and fills each place once.
+14. No chunk comes twice among a view's pieces or has nothing selected, and their total is the number that come.
 
 ## Other rules
 - An empty text selects the whole array. Spaces between tokens and a comma at the end are allowed, but square brackets aren't, since NumPy's users could mean a list of indexes by them.
@@ -36,3 +38,10 @@ SPEC.md is a brief, so these were decided here.
 - Every span is empty if an inserted axis is, so that a caller who follows them reads nothing. `newaxis` and then `1:`, on the shape (3), has the shape (0, 3) and one span, whose count is 0. `view.axes` still has the count of 3.
 - An array with no axes has no spans, even if `emptyaxis` selects nothing from it. Only the shape and the runs show that.
 - When two selections are composed, the second is clipped and checked against the first one's result, and its errors count axes there.
+- A view is split by one chunk size for each of the array's axes, and none for an inserted one. A chunk may be larger than the array. Each is stored at its full size, and its padding is never picked.
+- Pieces come in row-major order of their chunks, even if the selection goes backward. An empty result has none, and an array with no axes is one chunk.
+- A piece's view of its chunk drops and inserts the axes that the original view does, and goes in the same directions. Its view of the result keeps every axis, with steps of 1.
+- A piece is whole exactly when every element of its chunk, leaving out padding, is selected.
+- The total of pieces is known at once. They come one at a time in constant memory, and chunks that a step jumps over take no time. An array that's too large for runs can still be split.
+- If a split has several faults, one is reported: the wrong number of sizes, or else the first size below 1, or else more than 2^63 - 1 pieces. The first two are errors even if the result is empty.
+- An error about a chunk size names or numbers its axis as a resolve error does. It counts the original array's axes, even if the view is composed.
