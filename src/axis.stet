@@ -16,6 +16,14 @@ pub type Axis { pub readonly role: Role, pub readonly source: Dimension, pub rea
   claim if @role is :dropped { @span.count == 1 }
   claim if @role is :inserted { @source == Dimension { size: 1 } and @span.count <= 1 }
 
+internal fn Axis.new(role: Role, take source: Dimension, span: Span) -> Axis {
+  proved require span.fits(source.size)
+  proved require if role is :dropped { span.count == 1 }
+  proved require if role is :inserted { source == Dimension { size: 1 } and span.count <= 1 }
+
+  Axis { role, source, span }
+}
+
 internal fn Axis.kept(source: Dimension, range: Range) -> Axis {
   Axis { role: :kept, source, span: range.resolve(source.size) }
 }
