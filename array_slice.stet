@@ -8,6 +8,7 @@ import scan
 import ./src/axis
 import ./src/compose as composing { is_composition }
 import ./src/parser
+import ./src/pieces
 import ./src/resolve { is_true_of }
 import ./src/runs
 import ./src/selection
@@ -42,6 +43,13 @@ pub type TooManyPicks = resolve.TooManyPicks
 pub type Run = runs.Run
 pub type Runs = runs.Runs
 pub type TooLarge = runs.TooLarge
+
+// Where it is in chunked storage.
+pub type Piece = pieces.Piece
+pub type Pieces = pieces.Pieces
+pub type ChunkError = pieces.ChunkError
+pub type WrongSizeCount = pieces.WrongSizeCount
+pub type SizeBelowOne = pieces.SizeBelowOne
 
 // Reads a selection, which can then be resolved against any number of shapes.
 pub fn parse(text: Str) -> Selection fails ParseError {

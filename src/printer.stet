@@ -4,7 +4,8 @@ must not panic
 
 import ./parser { is_bare_name }
 import ./selection { Pick, Selection, Term }
-import ./span { Range }
+import ./shape { Dimension }
+import ./span { Count, Range }
 
 // The named picks come first. The ellipsis is only written if something follows it, or if there
 // would be no text without it.
@@ -22,6 +23,11 @@ internal fn name_text(name: Str) -> Text {
 }
 
 internal fn quoted_name(name: Str) -> Text { "\"{name.replace("\"", "\"\"")}\"" }
+
+// An error calls an axis by its name, or by its number if it has none.
+internal fn axis_label(axis: Count, dimension: Dimension) -> Text {
+  if dimension.name is some(name) { quoted_name(name) } else { "{axis}" }
+}
 
 fn term_text(term: Term) -> Text {
   match term {

@@ -3,7 +3,7 @@
 must not panic
 
 import ./axis { Axis, all_before }
-import ./printer { quoted_name }
+import ./printer { axis_label, quoted_name }
 import ./selection { NamedPick, Pick, Selection, Term }
 import ./shape { Dimension, Shape }
 import ./span { Count, Range, from_start }
@@ -23,7 +23,7 @@ pub ResolveError is Shown {
   fn text(self) -> Text {
     match self {
       :outside(IndexOutside { index, axis, dimension }) => {
-        label = if dimension.name is some(name) { quoted_name(name) } else { "{axis}" }
+        label = axis_label(axis, dimension)
         "index {index} is outside axis {label}, whose size is {dimension.size}"
       }
       :too_many_picks(TooManyPicks { picks, axes }) =>

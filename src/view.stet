@@ -9,6 +9,7 @@ import ./compose { compose_axes, is_composition }
 import ./layout {
   count_by_spans, elements_in, offset_by_spans, offset_of, picked_count, split_offset, stored_count,
 }
+import ./pieces { ChunkError, Pieces }
 import ./resolve {
   ResolveError, are_resolved, has_index_outside, is_outside, is_resolved, is_true_of, picks_in,
 }
@@ -94,6 +95,12 @@ pub fn View.select(self, selection: Selection) -> View fails ResolveError {
 // The runs to read from an array that's stored in row-major order. Reading them one after another
 // gives the result's elements in row-major order too.
 pub fn View.runs(self) -> Runs fails TooLarge { Runs(@axes) }
+
+// A piece for each chunk that holds a selected element, in row-major order of the chunks. There has
+// to be one chunk size for each of the array's axes, and none for an inserted one.
+pub fn View.pieces(self, chunk_sizes: [Int]) -> Pieces fails ChunkError {
+  Pieces(self, chunk_sizes)
+}
 
 // The same elements in storage order, with each backward axis turned around. Its runs only ever
 // move forward, and are as few as can be.
