@@ -3,7 +3,7 @@
 
 pub type Small = Int where -6 <= it <= 6
 pub type Stride = Int where -3 <= it <= 3 and it != 0
-pub type Side = Int where 0 <= it <= 4
+pub type Side = Int where 0 <= it <= 12
 pub type Name = x | y | z
 
 pub type Choice = single(Small) | stepped(Small?, Small?, Stride)
@@ -153,4 +153,35 @@ fn along(array: Array, axis: Int, kept: [Int]) -> Array {
   }
 
   result
+}
+
+// What one chunk holds of an array's elements, in their order.
+pub data Holding { chunk: List<Int>, offsets: List<Int>, places: List<Int>, is_whole: Bool }
+
+// Sorts the elements into the chunks of the original array, one element at a time.
+pub fn split(array: Array, original: [Edge], chunk_sizes: [Int]) -> List<Holding> {
+  stored = List.filled_by(product(original), element => locate(element, original, chunk_sizes))
+  var holdings = Map<List<Int>, Holding>()
+  for place, element in array.elements {
+    (chunk, offset) = stored[element]
+    edit holding =
+      holdings.get_or_insert(chunk, Holding { chunk, offsets: [], places: [], is_whole: false })
+    holding.offsets.push(offset)
+    holding.places.push(place)
+    holding.is_whole = holding.offsets.size == stored.count(each => each.0 == chunk)
+  }
+
+  holdings.keys().sorted().map(chunk => holdings[chunk])
+}
+
+// The chunk that has this element of the original array, and the element's offset in that chunk.
+fn locate(element: Int, edges: [Edge], chunk_sizes: [Int]) -> (List<Int>, Int) {
+  var chunk = List<Int>(), offset = 0
+  for axis, size in chunk_sizes {
+    position = element / product(edges[axis + 1..]) % edges[axis].size
+    chunk.push(position / size)
+    offset = offset * size + position % size
+  }
+
+  (chunk, offset)
 }
