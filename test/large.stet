@@ -14,6 +14,19 @@ fn check(what: Str, view: View, run_count: Int, element_count: Int) {
   if (runs, elements) != (run_count, element_count) { panic("{what}: read {elements} elements") }
 }
 
+fn check_pieces(what: Str, view: View, chunk_sizes: [Int], piece_count: Int, whole_count: Int) {
+  started = Clock.monotonic()
+  var pieces = 0, whole = 0
+  for piece in view.pieces(chunk_sizes) {
+    pieces += 1
+    if piece.is_whole { whole += 1 }
+  }
+
+  Console.print("{what}: {pieces.with_commas()} pieces in {Clock.monotonic() - started}")
+  if (pieces, whole) != (piece_count, whole_count) { panic("{what}: {whole} were whole") }
+  if view.pieces(chunk_sizes).total != pieces { panic("{what}: the total is wrong") }
+}
+
 // Copies a name from a shape's text into a selection, which has to find that axis.
 fn check_name(what: Str, name: Str) {
   started = Clock.monotonic()
@@ -36,6 +49,15 @@ fn main() {
   // The blocks come in the order 1, 0, 3, 2 and so on, so each is a run of its own.
   deep = Shape(List<Count>.filled(62, 2))
   check("62 axes", parse("..., ::-1{", :".repeat(41)}").resolve(deep), 1 << 21, 1 << 62)
+
+  // The first and last chunks of the first axis each lose a position.
+  trimmed = parse("1:-1, ::-1").resolve(cube)
+  check_pieces("small chunks", trimmed, [2, 2, 10], 500 * 500 * 10, 498 * 500 * 10)
+
+  huge = Shape([Int.max_value(), Int.max_value()])
+  sample = parse("::{1 << 53}, ::-{1 << 53}").resolve(huge)
+  check_pieces("long steps", sample, [1, 1], 1 << 20, 1 << 20)
+  check_pieces("a million new axes", long.resolve(cube), [500, 500, 64], 8, 8)
 
   check_name("a name with marks", "พื้น".repeat(4_000_000))
   check_name("a name with quotes", `a"`.repeat(25_000_000))
