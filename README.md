@@ -1,5 +1,5 @@
 # array_slice
-A Stet package that lets users say which part of an array they want. It parses selections such as `1:-1, ..., ::2`, resolves them against a shape, composes them, and lists the runs to read from storage. It never touches the data itself.
+A Stet package that lets users say which part of an array they want. It parses selections such as `1:-1, ..., ::2`, resolves them against a shape, composes them, and lists the runs or the chunks to read from storage. It never touches the data itself.
 
 Add it with `stet add DIR grids/array_slice`, where DIR is this folder.
 
@@ -56,12 +56,58 @@ The notation has no escapes, so a control character in a name, such as a newline
 | `compose(first, second, shape)` | One selection that does the work of both, for that shape. |
 | `view.runs()` | An iterator of `Run { start, length }`, in elements, for row-major storage. Reading them in turn gives the result. Its `element_count` is their total length. |
 | `view.forward()` | The same elements with backward axes turned around. Its runs are in storage order, so `::-1` takes one read and not one for each element. |
+| `view.pieces(chunk_sizes)` | An iterator with a `Piece` for each chunk that holds a selected element, or it fails with a `ChunkError`. Its `total` is their number, and is known at once. |
 
 Reading by the spans gives the result, with one exception. An array with no axes has no spans, so only `view.shape()` and `view.runs()` show that `emptyaxis` selects nothing from it.
 
 A `Span` with fewer than two positions has a step of 1, and an empty one starts at 0. Its fields are read-only, so `span.count -= 1` doesn't compile. Loop with `for i in 0..span.count`, and make a new span with `Span(start, step, count)`. Spans can be compared, printed, and saved as `Json` or `Bytes`.
 
 Runs are worked out one at a time, and take no more memory however many there are. Each takes about 3 to 30 ns with up to four axes, and up to 8 ns more for each further axis.
+
+## Reading from chunks
+Zarr, HDF5 and NetCDF-4 store an array in chunks. Give `view.pieces` one chunk size for each of the array's axes, and it says which chunks to fetch, what to take from each and where that goes. This is from demo/chunks.stet, where `load_chunk` stands for your own code:
+
+```stet
+fn main() {
+  view = parse("lat=2:4, lon=::-3").resolve(Shape.named([("lat", 5), ("lon", 7)]))
+  pieces = view.pieces([3, 4])
+  Console.print("{view.shape()} from {pieces.total} chunks")  // (lat=2, lon=3) from 4 chunks
+
+  var result = List.filled(2 * 3, 0)
+  for piece in pieces {
+    stored = load_chunk(piece.chunk)
+
+    // The two views' elements pair off in order, but their runs may have different lengths.
+    var taken = List<Int>(), done = 0
+    for run in piece.in_chunk.runs() { taken.extend(stored[run.start..run.start + run.length]) }
+    for run in piece.in_result.runs() {
+      for i in 0..run.length { result[run.start + i] = taken[done + i] }
+      done += run.length
+    }
+  }
+
+  Console.print("{result}")  // [26, 23, 20, 36, 33, 30]
+}
+```
+
+With a size of 4, chunk 0 holds positions 0 to 3 of that axis, chunk 1 holds 4 to 7, and so on. Each chunk is stored at its full size, in row-major order, so one at the array's edge has padding, which is never picked. Pieces come in row-major order of their chunks, even if the selection goes backward, and an empty result has none.
+
+| A piece's | What it is |
+|-|-|
+| `chunk` | The chunk's number along each of the array's axes. |
+| `in_chunk` | What to take, as a `View` of an array with the chunk's full sizes and the array's names. It drops and inserts the axes that the original view does, and goes in the same directions. |
+| `in_result` | Where to put it, as a `View` of an array with the result's shape. It keeps every axis, and its steps are all 1. |
+| `is_whole` | Whether every element of the chunk is selected, apart from padding. A tool that overwrites a selection needn't read such a chunk first. |
+
+Chunk sizes can be any whole numbers, so pass them straight from a file's header. A `ChunkError` is the first of these that applies, and the first two apply even to an empty result.
+
+| Case | Its text |
+|-|-|
+| `:wrong_size_count` | `the array has 2 axes, but the chunks have 1` |
+| `:size_below_one` | `the chunk size of axis "lat" is 0, but must be at least 1` |
+| `:too_many_chunks` | `the selection touches more than 9223372036854775807 chunks` |
+
+Pieces are worked out one at a time, and take no more memory however many there are. Each takes about 300 ns with three named axes, and chunks that a step jumps over take no time. An array that's too large for runs can still be split. A piece's views have their own limit, so `runs()` fails on one if its chunk or the result has more than 2^63 - 1 elements, but `spans()` still works.
 
 ## What's proved
 These hold for every `Selection` and `Shape`, with any number of axes. They start from the `Selection`, and not from its text.
