@@ -2,20 +2,29 @@
 //
 // It says what the runs cover without using the order that they come in, so that a mistake in the
 // definition of that order can't hide a lost or a repeated element. In the same way, it says what a
-// name picks without using the definition of matching.
+// name picks without using the definition of matching, and what the pieces copy without using the
+// way that they're worked out.
 
-part src/lemmas/proved
+part src/lemmas/proved, src/lemmas/copying
 
-import ./src/axis { Axis, are_forward_of, is_forward_of }
+import ./src/axis { Axis, all_after, all_before, are_forward_of, is_forward_of }
+import ./src/chunked_axis {
+  AxisPiece, ChunkedAxis, is_axis_piece, chunks_entered, later_piece_has_later_chunk,
+  position_has_a_piece,
+}
 import ./src/layout {
-  join_offset, offset_is_stored, offset_of, picked_count, span_is_inside, split_offset,
-  stored_count,
+  join_offset, last_axis, last_offset, offset_is_stored, offset_of, picked_count, span_is_inside,
+  split_offset, stored_count,
+}
+import ./src/pieces {
+  ChunkError, Piece, are_chunked, axis_pieces, chunk_axes, chunk_numbers, chunked_axes, is_made_of,
+  are_sizes_for, chunks_touched, piece_total, result_axes,
 }
 import ./src/resolve { has_its_axis, is_matched, is_resolved, pick_named, picks_in, spelled_out }
 import ./src/runs { Run, TooLarge }
 import ./src/selection { NamedPick, Selection }
-import ./src/shape { Shape }
-import ./src/span { Span }
+import ./src/shape { Dimension, Shape }
+import ./src/span { Count, Span }
 import ./src/view { View }
 
 // A pick by name is never ambiguous, ignored or given to another axis: just one axis has that name,
@@ -141,6 +150,101 @@ pub fn forward_runs(view: View) -> List<Run> fails TooLarge {
 
   proof covers_once(offsets, axes)
   found
+}
+
+// Lists the pieces that a caller gets by splitting a view.
+pub fn all_pieces(view: View, sizes: [Int]) -> List<Piece> fails ChunkError {
+  // As many come as the total says.
+  claim if view.pieces(sizes) returns split {
+    succeeds and result.size == split.total
+  } else {
+    fails
+  }
+
+  claim terminates
+
+  // Each has something selected, and copies the right element to each of its places.
+  claim if succeeds {
+    every piece in result {
+      has_its_shapes(piece, view, sizes) and copies_rightly(piece, view, sizes)
+    }
+  }
+
+  // Each place in the result is filled by just one piece.
+  claim if succeeds {
+    every place in 0..picked_count(view.axes) { is_filled_once(result, place) }
+  }
+
+  var pieces = view.pieces(sizes), found = List<Piece>()
+  spec chunked = chunked_axes(pieces)
+  spec total = pieces.total
+  loop {
+    invariant found.size == pieces.position() and pieces.total == total
+    invariant chunked_axes(pieces) == chunked and are_first_pieces(found, chunked)
+    decreases total - pieces.position()
+
+    piece = pieces.next() else break
+    found.push(piece)
+  }
+
+  proof if total > 0 {
+    pieces_copy_the_view(found, chunked, view, sizes)
+    places_are_filled_once(found, chunked, view.axes, sizes)
+  } else {
+    no_chunks_no_elements(view.axes, sizes)
+  }
+
+  found
+}
+
+// One view is of the whole chunk and the other is of the result, and they have the same shape.
+pub spec fn has_its_shapes(piece: Piece, view: View, sizes: [Int]) -> Bool {
+  is_chunk_shape(all_before(piece.in_chunk.axes), all_before(view.axes), sizes)
+    and piece.chunk.size == sizes.size
+    and all_before(piece.in_result.axes) == all_after(view.axes)
+    and all_after(piece.in_chunk.axes) == all_after(piece.in_result.axes)
+    and piece.in_chunk.axes.map(axis => axis.role) == view.axes.map(axis => axis.role)
+    and every axis in piece.in_result.axes { axis.role is :kept and axis.span.step == 1 }
+}
+
+pub spec fn is_chunk_shape(chunk: [Dimension], array: [Dimension], sizes: [Int]) -> Bool {
+  chunk.size == array.size == sizes.size and every k, dimension in chunk {
+    dimension.size == sizes[k] and dimension.name == array[k].name
+  }
+}
+
+// The piece isn't empty, and each element that it takes is the one that the view has in the place
+// where it's put.
+pub spec fn copies_rightly(piece: Piece, view: View, sizes: [Int]) -> Bool {
+  count = picked_count(piece.in_chunk.axes)
+  count > 0 and count == picked_count(piece.in_result.axes) and every n in 0..count {
+    place = offset_of(piece.in_result.axes, n)
+    0 <= place < picked_count(view.axes)
+      and element_at(all_before(view.axes), sizes, piece.chunk, offset_of(piece.in_chunk.axes, n))
+        == offset_of(view.axes, place)
+  }
+}
+
+pub spec fn is_filled_once(pieces: [Piece], place: Int) -> Bool {
+  pieces.count(piece => is_selected(piece.in_result.axes, place)) == 1
+}
+
+// The offset in the array of what a chunk stores at this offset, or none if that's padding.
+pub spec fn element_at(array: [Dimension], sizes: [Int], chunk: [Count], offset: Int) -> Int? {
+  last = array.last() else return 0
+  size = try sizes.last()
+  number = try chunk.last()
+  if size < 1 { return none }
+
+  position = number * size + offset % size
+  if position >= last.size { return none }
+  row = try element_at(
+    array[..array.size - 1],
+    sizes[..sizes.size - 1],
+    chunk[..chunk.size - 1],
+    offset / size,
+  )
+  row * last.size + position
 }
 
 pub spec fn is_in_a_run(runs: [Run], offset: Int) -> Bool {

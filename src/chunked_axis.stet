@@ -8,15 +8,15 @@ import ./axis { Axis, is_forward_of }
 import ./shape { Dimension }
 import ./span { Count, Span }
 
-internal type ChunkSize = Int where it >= 1
+pub type ChunkSize = Int where it >= 1
 
 // An axis that picks something. An inserted one is treated as a single chunk of size 1.
-internal type ChunkedAxis { pub readonly axis: Axis, pub readonly chunk_size: ChunkSize }
+pub type ChunkedAxis { pub readonly axis: Axis, pub readonly chunk_size: ChunkSize }
   claim @axis.span.count > 0
   claim if @axis.role is :inserted { @chunk_size == 1 }
 
 // What one chunk holds of an axis's positions.
-internal data AxisPiece { chunk: Count, in_chunk: Axis, in_result: Axis, is_whole: Bool }
+pub data AxisPiece { chunk: Count, in_chunk: Axis, in_result: Axis, is_whole: Bool }
 
 internal fn ChunkedAxis.new(take axis: Axis, chunk_size: ChunkSize) -> ChunkedAxis {
   proved require axis.span.count > 0 and (axis.role is not :inserted or chunk_size == 1)
@@ -26,7 +26,7 @@ internal fn ChunkedAxis.new(take axis: Axis, chunk_size: ChunkSize) -> ChunkedAx
 
 // The number of chunks that hold a position. A step of at least a chunk gives each position a chunk
 // of its own, and a shorter one can't jump over any.
-internal fn ChunkedAxis.piece_count(self) -> Count {
+pub fn ChunkedAxis.piece_count(self) -> Count {
   claim 1 <= result <= @axis.span.count
   claim result == chunks_entered(@axis.span, @chunk_size, @axis.span.count)
 
@@ -39,7 +39,7 @@ internal fn ChunkedAxis.piece_count(self) -> Count {
 }
 
 // Piece number n, counting from the lowest chunk.
-internal fn ChunkedAxis.piece(self, n: Count) -> AxisPiece {
+pub fn ChunkedAxis.piece(self, n: Count) -> AxisPiece {
   proved require n < @piece_count()
   claim is_axis_piece(result, self, n)
 
@@ -88,7 +88,9 @@ fn count_below(rising: Span, position: Count) -> Count {
 // The claims above are written in these terms.
 
 // How many chunks someone enters by walking along the first n of a span's positions.
-internal spec fn chunks_entered(span: Span, chunk_size: ChunkSize, n: Int) -> Int {
+pub spec fn chunks_entered(span: Span, chunk_size: ChunkSize, n: Int) -> Int {
+  claim if n > 0 { result > 0 }
+
   if n <= 1 { return n }
 
   is_same_chunk = span.at(n - 1) / chunk_size == span.at(n - 2) / chunk_size
@@ -96,7 +98,7 @@ internal spec fn chunks_entered(span: Span, chunk_size: ChunkSize, n: Int) -> In
 }
 
 // Whether this is piece number n: it has the span's positions that lie in its chunk, in order.
-internal spec fn is_axis_piece(piece: AxisPiece, chunked: ChunkedAxis, n: Int) -> Bool {
+pub spec fn is_axis_piece(piece: AxisPiece, chunked: ChunkedAxis, n: Int) -> Bool {
   axis = chunked.axis
   size = chunked.chunk_size
   taken = piece.in_chunk.span
@@ -117,7 +119,7 @@ internal spec fn is_axis_piece(piece: AxisPiece, chunked: ChunkedAxis, n: Int) -
     and piece.is_whole == (taken.count == min(size, axis.source.size - piece.chunk * size))
 }
 
-internal spec fn ChunkedAxis.chunk_of_piece(self, n: Int) -> Int {
+pub spec fn ChunkedAxis.chunk_of_piece(self, n: Int) -> Int {
   step = max(@axis.span.step, -@axis.span.step)
   if step >= @chunk_size {
     (@lowest() + n * step) / @chunk_size
@@ -127,13 +129,13 @@ internal spec fn ChunkedAxis.chunk_of_piece(self, n: Int) -> Int {
 }
 
 // The number of the piece that has the span's position number i.
-internal spec fn ChunkedAxis.piece_with(self, i: Int) -> Int {
+pub spec fn ChunkedAxis.piece_with(self, i: Int) -> Int {
   span = @axis.span
   if span.step >= @chunk_size { return i }
   if -span.step >= @chunk_size { return span.count - 1 - i }
   span.at(i) / @chunk_size - @lowest() / @chunk_size
 }
 
-internal spec fn ChunkedAxis.lowest(self) -> Int {
+spec fn ChunkedAxis.lowest(self) -> Int {
   if @axis.span.step > 0 { @axis.span.start } else { @axis.span.at(@axis.span.count - 1) }
 }

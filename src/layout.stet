@@ -65,7 +65,7 @@ pub proof fn offset_is_stored(axes: [Axis], n: Int) {
   }
 }
 
-internal proof fn last_axis(axes: [Axis], axis: Axis) {
+pub proof fn last_axis(axes: [Axis], axis: Axis) {
   claim stored_count(axes + [axis]) == stored_count(axes) * axis.source.size
   claim picked_count(axes + [axis]) == picked_count(axes) * axis.span.count
   claim all_before(axes + [axis])
@@ -74,7 +74,7 @@ internal proof fn last_axis(axes: [Axis], axis: Axis) {
     == all_after(axes) + if axis.after() is some(one) { [one] } else { [] }
 }
 
-internal proof fn last_offset(axes: [Axis], axis: Axis, n: Int) {
+pub proof fn last_offset(axes: [Axis], axis: Axis, n: Int) {
   require axis.span.count > 0
   claim offset_of(axes + [axis], n)
     == offset_of(axes, n / axis.span.count) * axis.source.size + axis.span.at(n % axis.span.count)

@@ -69,7 +69,7 @@ internal fn Pieces.new(view: View, chunk_sizes: [Int]) -> Pieces fails ChunkErro
   claim if succeeds {
     result.position() == 0
       and result.total == chunks_touched(view.axes, chunk_sizes)
-      and if result.total > 0 { are_chunked(result.chunked_axes(), view.axes, chunk_sizes) }
+      and if result.total > 0 { are_chunked(chunked_axes(result), view.axes, chunk_sizes) }
   }
 
   check_sizes(view.source().dimensions, chunk_sizes)
@@ -185,7 +185,8 @@ fn assemble(along: [AxisPiece]) -> Piece {
 // How many pieces have been returned.
 pub spec fn Pieces.position(self) -> Int { @done }
 
-pub spec fn Pieces.chunked_axes(self) -> [ChunkedAxis] { @axes }
+// This isn't a method, since the package would then have to export ChunkedAxis.
+pub spec fn chunked_axes(pieces: Pieces) -> [ChunkedAxis] { pieces.axes }
 
 pub spec fn are_sizes_for(sizes: [Int], dimensions: [Dimension]) -> Bool {
   sizes.size == dimensions.size and every size in sizes { size >= 1 }

@@ -110,14 +110,14 @@ proof fn places_in_chunk(
   }
 }
 
-internal proof fn position_has_a_piece(chunked: ChunkedAxis, i: Int) {
+pub proof fn position_has_a_piece(chunked: ChunkedAxis, i: Int) {
   require 0 <= i < chunked.axis.span.count
   claim 0 <= chunked.piece_with(i) < chunked.piece_count()
   claim chunked.chunk_of_piece(chunked.piece_with(i))
     == chunked.axis.span.at(i) / chunked.chunk_size
 }
 
-internal proof fn later_piece_has_later_chunk(chunked: ChunkedAxis, m: Int, n: Int) {
+pub proof fn later_piece_has_later_chunk(chunked: ChunkedAxis, m: Int, n: Int) {
   require 0 <= m < n
   claim chunked.chunk_of_piece(m) < chunked.chunk_of_piece(n)
 
