@@ -5,7 +5,7 @@
 // name picks without using the definition of matching, and what the pieces copy without using the
 // way that they're worked out.
 
-part src/lemmas/proved, src/lemmas/copying
+part src/lemmas/proved, src/lemmas/copying, src/lemmas/chunks
 
 import ./src/axis { Axis, all_after, all_before, are_forward_of, is_forward_of }
 import ./src/chunked_axis {
@@ -175,6 +175,22 @@ pub fn all_pieces(view: View, sizes: [Int]) -> List<Piece> fails ChunkError {
     every place in 0..picked_count(view.axes) { is_filled_once(result, place) }
   }
 
+  // They're in row-major order of their chunks, and no chunk comes twice.
+  claim if succeeds {
+    every j in 0..result.size {
+      every i in 0..j {
+        comes_before(result[i].chunk, result[j].chunk) and result[i].chunk != result[j].chunk
+      }
+    }
+  }
+
+  // A piece is whole exactly when it takes all that its chunk stores, apart from padding.
+  claim if succeeds {
+    every piece in result {
+      piece.is_whole == takes_everything(piece, all_before(view.axes), sizes)
+    }
+  }
+
   var pieces = view.pieces(sizes), found = List<Piece>()
   spec chunked = chunked_axes(pieces)
   spec total = pieces.total
@@ -190,6 +206,8 @@ pub fn all_pieces(view: View, sizes: [Int]) -> List<Piece> fails ChunkError {
   proof if total > 0 {
     pieces_copy_the_view(found, chunked, view, sizes)
     places_are_filled_once(found, chunked, view.axes, sizes)
+    chunks_are_in_order(found, chunked)
+    whole_pieces_take_everything(found, chunked, view.axes, sizes)
   } else {
     no_chunks_no_elements(view.axes, sizes)
   }
@@ -227,6 +245,18 @@ pub spec fn copies_rightly(piece: Piece, view: View, sizes: [Int]) -> Bool {
 
 pub spec fn is_filled_once(pieces: [Piece], place: Int) -> Bool {
   pieces.count(piece => is_selected(piece.in_result.axes, place)) == 1
+}
+
+// Whether `a` is lower at the first axis where the two differ.
+pub spec fn comes_before(a: [Count], b: [Count]) -> Bool {
+  any k in 0..min(a.size, b.size) { a[..k] == b[..k] and a[k] < b[k] }
+}
+
+pub spec fn takes_everything(piece: Piece, array: [Dimension], sizes: [Int]) -> Bool {
+  every offset in 0..stored_count(piece.in_chunk.axes) {
+    element_at(array, sizes, piece.chunk, offset) is none
+      or is_selected(piece.in_chunk.axes, offset)
+  }
 }
 
 // The offset in the array of what a chunk stores at this offset, or none if that's padding.

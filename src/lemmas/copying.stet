@@ -1,4 +1,4 @@
-// The reasons behind the claims on pieces in proved.stet. Each goes by induction on the last axis.
+// The reasons behind proved.stet's claims on what the pieces copy.
 
 part of proved
 
