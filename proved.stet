@@ -196,6 +196,8 @@ pub fn all_pieces(view: View, sizes: [Int]) -> List<Piece> fails ChunkError {
   spec total = pieces.total
   loop {
     invariant found.size == pieces.position() and pieces.total == total
+
+    // The pieces so far are the ones that are numbered 0, 1 and so on.
     invariant chunked_axes(pieces) == chunked and are_first_pieces(found, chunked)
     decreases total - pieces.position()
 

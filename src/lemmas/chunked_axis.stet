@@ -16,25 +16,7 @@ proof fn count_is_chunks_entered(span: Span, size: ChunkSize, n: Int) {
 
   decreases n
 
-  if n > 1 {
-    count_is_chunks_entered(span, size, n - 1)
-    if span.step > 0 {
-      chunks_apart(span.at(n - 2), span.at(n - 1), size)
-    } else {
-      chunks_apart(span.at(n - 1), span.at(n - 2), size)
-    }
-  }
-}
-
-proof fn chunks_apart(low: Int, high: Int, size: Int) {
-  require 0 <= low <= high, size > 0
-  claim low / size <= high / size
-  claim if high - low >= size { low / size < high / size } else { high / size <= low / size + 1 }
-}
-
-proof fn is_in_chunk(position: Int, size: Int, chunk: Int) {
-  require position >= 0, size > 0
-  claim (position / size == chunk) == (chunk * size <= position < chunk * size + size)
+  if n > 1 { count_is_chunks_entered(span, size, n - 1) }
 }
 
 // A position that piece number n has.
@@ -75,9 +57,6 @@ proof fn short_step_enters(low: Int, step: Int, count: Int, size: Int, chunk: In
 
   spec i = (chunk * size - low - 1) / step + 1
   claim 0 <= i < count and (low + i * step) / size == chunk
-
-  prove low < chunk * size <= low + (count - 1) * step
-  is_in_chunk(low + i * step, size, chunk)
 }
 
 proof fn places_in_chunk(
@@ -105,8 +84,6 @@ proof fn places_in_chunk(
     (place <= i < place + count) == (span.at(i) / chunked.chunk_size == chunk)
   } by {
     prove span.at(i) == rising.at(if span.step > 0 { i } else { span.count - 1 - i })
-    prove 0 <= span.at(i) < chunked.axis.source.size
-    is_in_chunk(span.at(i), chunked.chunk_size, chunk)
   }
 }
 
@@ -120,9 +97,6 @@ pub proof fn position_has_a_piece(chunked: ChunkedAxis, i: Int) {
 pub proof fn later_piece_has_later_chunk(chunked: ChunkedAxis, m: Int, n: Int) {
   require 0 <= m < n
   claim chunked.chunk_of_piece(m) < chunked.chunk_of_piece(n)
-
-  step = max(chunked.axis.span.step, -chunked.axis.span.step)
-  chunks_apart(chunked.lowest() + m * step, chunked.lowest() + n * step, chunked.chunk_size)
 }
 
 proof fn is_in_piece_if_in_chunk(chunked: ChunkedAxis, n: Int) {
@@ -132,7 +106,5 @@ proof fn is_in_piece_if_in_chunk(chunked: ChunkedAxis, n: Int) {
       == (chunked.axis.span.at(i) / chunked.chunk_size == chunked.chunk_of_piece(n))
   } by {
     position_has_a_piece(chunked, i)
-    m = chunked.piece_with(i)
-    if m != n { later_piece_has_later_chunk(chunked, min(m, n), max(m, n)) }
   }
 }

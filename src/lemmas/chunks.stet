@@ -46,9 +46,6 @@ proof fn chunks_rise(chunked: [ChunkedAxis], m: Int, n: Int) {
 
 proof fn order_with_one_more(a: [Count], b: [Count], x: Count, y: Count) {
   claim if comes_before(a, b) or (a == b and x < y) { comes_before(a + [x], b + [y]) }
-
-  prove (a + [x])[..a.size] == a and (b + [y])[..b.size] == b
-  prove every k in 0..min(a.size, b.size) { (a + [x])[..k] == a[..k] and (b + [y])[..k] == b[..k] }
 }
 
 proof fn whole_pieces_take_everything(
@@ -136,9 +133,7 @@ proof fn whole_piece_takes(
   if chunked.last() is some(last) {
     rest = chunked[..chunked.size - 1]
     row = n / last.piece_count()
-    last_axis_piece(chunked, n)
     last_column(chunked, axes, sizes, n, offset)
-    split_offset(offset, stored_count(chunk_axes(axis_pieces(rest, row))), last.chunk_size)
     whole_piece_takes(
       rest,
       axes[..axes.size - 1],
@@ -162,10 +157,6 @@ proof fn avoids_padding(piece: AxisPiece, chunked: ChunkedAxis, n: Int) {
   span = piece.in_chunk.span
   first = piece.in_result.span.start
   prove piece.chunk * chunked.chunk_size + span.at(0) == chunked.axis.span.at(first)
-  prove piece.chunk * chunked.chunk_size + span.at(span.count - 1)
-    == chunked.axis.span.at(first + span.count - 1)
-  span_is_inside(chunked.axis.span, chunked.axis.source.size, first)
-  span_is_inside(chunked.axis.span, chunked.axis.source.size, first + span.count - 1)
 }
 
 proof fn whole_axis_has(piece: AxisPiece, chunked: ChunkedAxis, n: Int, column: Int) {
@@ -217,13 +208,14 @@ proof fn left_out_is_an_element(chunked: [ChunkedAxis], axes: [Axis], sizes: [In
     last_axis_piece(chunked, n)
     left_out_is_an_element(rest, axes[..axes.size - 1], without_size_of(last.axis, sizes), row)
     column_is_left_out(piece, last, n % last.piece_count())
-    prove offset == offset_left_out(others) * last.chunk_size + column_left_out(piece)
     join_offset(
       offset_left_out(others),
       column_left_out(piece),
       stored_count(chunk_axes(others)),
       last.chunk_size,
     )
+
+    // An element is left out if its row is, or its column is.
     last_column(chunked, axes, sizes, n, offset)
   }
 }

@@ -12,7 +12,6 @@ proof fn no_chunks_no_elements(axes: [Axis], sizes: [Int]) {
   decreases axes.size
 
   if axes.last() is some(last) and last.span.count > 0 {
-    last_axis(axes[..axes.size - 1], last)
     no_chunks_no_elements(axes[..axes.size - 1], without_size_of(last, sizes))
   }
 }
@@ -147,15 +146,11 @@ proof fn element_is_copied(chunked: [ChunkedAxis], axes: [Axis], sizes: [Int], n
     piece = along[along.size - 1]
     count = piece.in_chunk.span.count
     last_axis_piece(chunked, n)
-    last_axis(chunk_axes(others), piece.in_chunk)
-    last_axis(other_axes, last.axis)
-    split_offset(k, picked_count(chunk_axes(others)), count)
     element_is_copied(rest, other_axes, other_sizes, row, k / count)
 
     // Where it's put.
     row_place = offset_of(result_axes(others), k / count)
     i = piece.in_result.span.start + k % count
-    last_offset(result_axes(others), piece.in_result, k)
     prove place == row_place * last.axis.span.count + i
     join_offset(row_place, i, picked_count(other_axes), last.axis.span.count)
     last_offset(other_axes, last.axis, place)
@@ -163,9 +158,7 @@ proof fn element_is_copied(chunked: [ChunkedAxis], axes: [Axis], sizes: [Int], n
     // Where it's taken from.
     row_offset = offset_of(chunk_axes(others), k / count)
     column = piece.in_chunk.span.at(k % count)
-    last_offset(chunk_axes(others), piece.in_chunk, k)
     offset_is_stored(chunk_axes(others), k / count)
-    span_is_inside(piece.in_chunk.span, last.chunk_size, k % count)
     span_is_inside(last.axis.span, last.axis.source.size, i)
     join_offset(row_offset, column, stored_count(chunk_axes(others)), last.chunk_size)
     prove piece.chunk * last.chunk_size + column == last.axis.span.at(i)
@@ -173,17 +166,6 @@ proof fn element_is_copied(chunked: [ChunkedAxis], axes: [Axis], sizes: [Int], n
     prove offset == row_offset * last.chunk_size + column
     if last.axis.role is :inserted {
       prove offset == row_offset and offset_of(axes, place) == offset_of(other_axes, row_place)
-    } else {
-      last_element(
-        all_before(other_axes),
-        last.axis.source,
-        other_sizes,
-        last.chunk_size,
-        chunk_numbers(others),
-        piece.chunk,
-        offset,
-      )
-      prove sizes == other_sizes + [last.chunk_size]
     }
   }
 }
@@ -234,8 +216,6 @@ proof fn place_has_one_piece(
     rest = chunked[..chunked.size - 1]
     count = last.axis.span.count
     other_axes = axes[..axes.size - 1]
-    last_axis_piece(chunked, n)
-    split_offset(place, picked_count(other_axes), count)
     place_has_one_piece(
       rest,
       other_axes,
@@ -247,23 +227,10 @@ proof fn place_has_one_piece(
     row = piece_with_place(rest, place / count)
     column = last.piece_with(place % count)
     join_offset(row, column, piece_total(rest), last.piece_count())
-    prove (n == row * last.piece_count() + column)
-      == (n / last.piece_count() == row and n % last.piece_count() == column)
 
-    others = result_axes(axis_pieces(rest, n / last.piece_count()))
     piece = axis_pieces(chunked, n)[rest.size]
     piece_has_its_places(piece, last, n % last.piece_count(), place % count)
-    prove is_selected(others, place / count) == (n / last.piece_count() == row)
-    prove piece_with_place(chunked, place) == row * last.piece_count() + column
-    if last.axis.role is :dropped {
-      prove count == 1 and last.piece_count() == 1
-      prove place / count == place and n / last.piece_count() == n and column == 0
-      prove result_axes(axis_pieces(chunked, n)) == others
-    } else {
-      prove result_axes(axis_pieces(chunked, n)) == others + [piece.in_result]
-      prove piece.in_result.source.size == count
-      last_selected(others, piece.in_result, place)
-    }
+    if last.axis.role is :dropped { prove count == 1 and last.piece_count() == 1 }
   }
 }
 
