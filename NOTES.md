@@ -6,6 +6,7 @@ SPEC.md is a brief, so these were decided here.
 - **How do names and positions mix?** A name refers to one of the axes that the ellipsis stands for. If a term also reaches that axis by position, the selection is refused, since `0, time=1` could mean two things.
 - **How is the array stored?** In row-major order, either densely or in chunks of one size. Column-major storage isn't covered.
 - **In which order are the runs?** In the selection's, so that reading them one after another gives the result. A caller who wants the fewest reads has to ask for storage order.
+- **Which axis does a chunk error blame in a composed view?** The original array's, since the sizes are its own. A resolve error counts axes in the first selection's result instead.
 
 ## Rules that must always hold
 1. A composed selection picks exactly the elements that the two would pick in turn, in the same order.
@@ -44,4 +45,4 @@ SPEC.md is a brief, so these were decided here.
 - A piece is whole exactly when every element of its chunk, leaving out padding, is selected.
 - The total of pieces is known at once. They come one at a time in constant memory, and chunks that a step jumps over take no time. An array that's too large for runs can still be split.
 - If a split has several faults, one is reported: the wrong number of sizes, or else the first size below 1, or else more than 2^63 - 1 pieces. The first two are errors even if the result is empty.
-- An error about a chunk size names or numbers its axis as a resolve error does. It counts the original array's axes, even if the view is composed.
+- An error about a chunk size names or numbers its axis as a resolve error does.

@@ -110,7 +110,7 @@ Chunk sizes can be any whole numbers, so pass them straight from a file's header
 Pieces are worked out one at a time, and take no more memory however many there are. Each takes about 300 ns with three named axes, and chunks that a step jumps over take no time. An array that's too large for runs can still be split. A piece's views have their own limit, so `runs()` fails on one if its chunk or the result has more than 2^63 - 1 elements, but `spans()` still works.
 
 ## What's proved
-These hold for every `Selection` and `Shape`, with any number of axes. They start from the `Selection`, and not from its text.
+These hold for every `Selection`, `Shape` and list of chunk sizes, with any number of axes. They start from the `Selection`, and not from its text.
 - A composed view or selection has the shape that the two would give in turn, and picks the same elements in the same order. Composing fails exactly when one of the two would.
 - A range picks each step from its clipped start to its clipped stop, and nothing outside the axis.
 - The terms before the ellipsis go to the first axes, and those after it to the last. A pick by name goes to the one axis that has that name, and any other axis is kept whole.
@@ -120,17 +120,21 @@ These hold for every `Selection` and `Shape`, with any number of axes. They star
 - `spans()` has one span for each of the array's axes, which stays inside it. It's the one that was picked from that axis, unless an inserted axis is empty. If the array has any axes, looping over the spans gives the result's elements in order, and no others.
 - The runs cover every selected element once and no others, in the result's order (proved.stet). No run could be joined to the next. They're refused only if something is selected from an array of more than 2^63 - 1 elements.
 - `forward()` keeps the shape, and its runs cover the same elements. Each starts beyond the end of the one before, with a gap between them, so they're in storage order and as few as can be (proved.stet).
-- No call panics or overflows, and parsing, composing and reading all of the runs always end. Running out of memory isn't covered.
+- Copying every piece from its chunk to its place gives exactly the view's result, fills each place once and never takes padding. A piece's two views have the shapes, names and axes that are described above (proved.stet).
+- Pieces come in row-major order of their chunks. No chunk comes twice or has nothing selected, and `total` is the number that come. A piece is whole exactly when it takes all of its chunk but the padding (proved.stet).
+- Splitting fails exactly when the number of sizes is wrong, one is below 1, or more than 2^63 - 1 chunks are touched. The `ChunkError` is the first of those that applies, and blames the first axis that's at fault.
+- No call panics or overflows, and parsing, composing and reading all of the runs or pieces always end. Running out of memory isn't covered.
 
 ## What's only tested
 - What the parser reads from a text, and that a selection's text reads back the same.
 - That a name in a shape's or an error's text can be copied into a selection.
 - That a caller who changes a `Span`'s field gets a compile error (test/read_only_span.sh).
-- Which of several faults is reported, the wording of errors, and the column of a `ParseError`.
+- Which of a selection's several faults is reported, the wording of errors, and the column of a `ParseError`.
 - Where a composed view's spans start and how they step, if it selects nothing.
-- That the proofs' definition of row-major order is the right one.
+- That the proofs' definitions of row-major order and of a chunk's layout are the right ones.
+- That the total comes at once, and that chunks which a step jumps over take no time. The memory that pieces take was measured by hand.
 
-The tests compare the package with a plain model that moves real elements around (tests/model.tests), and the parser and printer with a plain reader (tests/reader.tests). The reader gets every text of up to five tokens from a set of 13, numbers of up to 100 bits, names from all over Unicode and selections of hundreds of terms.
+The tests compare the package with a plain model that moves real elements around and sorts them into chunks (tests/model.tests), and the parser and printer with a plain reader (tests/reader.tests). The reader gets every text of up to five tokens from a set of 13, numbers of up to 100 bits, names from all over Unicode and selections of hundreds of terms.
 
 ## What's checked at run time
 A size can't be negative and a step can't be 0. If your own code builds a `Shape`, a `Range` or a `Span` that breaks this, it panics there, so pass numbers from outside through `Count.of` or `Step.of`. `parse` refuses a step of 0 with an error.

@@ -9,7 +9,7 @@ import ./compose { compose_axes, is_composition }
 import ./layout {
   count_by_spans, elements_in, offset_by_spans, offset_of, picked_count, split_offset, stored_count,
 }
-import ./pieces { ChunkError, Pieces }
+import ./pieces { ChunkError, Pieces, are_sizes_for, chunks_touched, is_first_fault }
 import ./resolve {
   ResolveError, are_resolved, has_index_outside, is_outside, is_resolved, is_true_of, picks_in,
 }
@@ -99,6 +99,13 @@ pub fn View.runs(self) -> Runs fails TooLarge { Runs(@axes) }
 // A piece for each chunk that holds a selected element, in row-major order of the chunks. There has
 // to be one chunk size for each of the array's axes, and none for an inserted one.
 pub fn View.pieces(self, chunk_sizes: [Int]) -> Pieces fails ChunkError {
+  // What the pieces hold is in proved.stet.
+  spec dimensions = all_before(@axes)
+  claim succeeds
+    == (are_sizes_for(chunk_sizes, dimensions)
+      and chunks_touched(@axes, chunk_sizes) <= Int.max_value())
+  claim if fails ChunkError(error) { is_first_fault(error, dimensions, chunk_sizes) }
+
   Pieces(self, chunk_sizes)
 }
 
