@@ -160,24 +160,23 @@ fn find_axis_pieces(axes: [ChunkedAxis], n: Count) -> List<AxisPiece> {
   found
 }
 
-// An inserted axis has no chunk number, and a dropped one isn't in the result.
 fn assemble(along: [AxisPiece]) -> Piece {
   claim is_made_of(result, along)
 
   Piece {
-    chunk: along.filter_map(each => if each.in_chunk.role is :inserted {
-      none
-    } else {
-      each.chunk
-    }),
+    chunk: along.filter_map(chunk_number),
     in_chunk: View(along.map(each => each.in_chunk)),
-    in_result: View(along.filter_map(each => if each.in_chunk.role is :dropped {
-      none
-    } else {
-      each.in_result
-    })),
+    in_result: View(along.filter_map(result_axis)),
     is_whole: along.all(each => each.is_whole),
   }
+}
+
+fn chunk_number(piece: AxisPiece) -> Count? {
+  if piece.in_chunk.role is :inserted { none } else { piece.chunk }
+}
+
+fn result_axis(piece: AxisPiece) -> Axis? {
+  if piece.in_chunk.role is :dropped { none } else { piece.in_result }
 }
 
 // The claims above are written in these terms.
