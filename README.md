@@ -15,7 +15,7 @@ fn main() {
   Console.print("{lon.start} {lon.step} {lon.count}")  // 0 2 180
 
   both = compose(parse("time=6:"), parse("::3, -1"), grid)
-  Console.print("{both}")  // 6::3, 179, :
+  Console.print("{both}")  // time=6::3, lat=179
 
   for run in both.resolve(grid).runs() {
     Console.print("{run.length} at {run.start}")  // 360 at 453240, and then 360 at 647640
@@ -52,11 +52,13 @@ The notation has no escapes, so a control character in a name, such as a newline
 | `view.shape()` | The result's shape. Axes keep their names. |
 | `view.spans()` | A start, step and count for each of the array's axes. They're all empty if an inserted axis is. `view.axes` has the inserted ones too, and says which are dropped. |
 | `view.select(selection)` | One view of the original array, for a further selection from this view's result. |
-| `view.selection()` | A selection that gives this view. |
-| `compose(first, second, shape)` | One selection that does the work of both, for that shape. |
+| `view.selection()` | A selection that gives this view. It picks by name if it can, as described below. |
+| `compose(first, second, shape)` | One selection that does the work of both, for that shape. It's the one that the view of the two in turn gives. |
 | `view.runs()` | An iterator of `Run { start, length }`, in elements, for row-major storage. Reading them in turn gives the result. Its `element_count` is their total length. |
 | `view.forward()` | The same elements with backward axes turned around. Its runs are in storage order, so `::-1` takes one read and not one for each element. |
 | `view.pieces(chunk_sizes)` | An iterator with a `Piece` for each chunk that holds a selected element, or it fails with a `ChunkError`. Its `total` is their number, and is known at once. |
+
+If all of the array's axes have names, `compose` and `view.selection()` pick by name, whatever the user typed. The picks are in the array's order, and an axis whose pick would be `:` is left out, so `3, :, ::-2` on the grid above gives `time=3, lon=::-2`. If every axis is left out, the text is `...`. They give a term by position for every axis instead if an axis has no name, the result has an inserted axis, or an axis that would be picked shares its name with another.
 
 Reading by the spans gives the result, with one exception. An array with no axes has no spans, so only `view.shape()` and `view.runs()` show that `emptyaxis` selects nothing from it.
 

@@ -2,7 +2,7 @@
 
 must not panic
 
-import ./selection { Term }
+import ./selection { NamedPick, Term }
 import ./shape { Dimension }
 import ./span { Range, Span, resolve_index }
 
@@ -85,6 +85,12 @@ internal fn Axis.term(self) -> Term {
     :dropped => :pick(:index(@span.start))
     :inserted => if @span.count == 0 { :empty_axis } else { :new_axis }
   }
+}
+
+// That term as a pick by name, or none if the axis has no name or the term is `:`.
+internal fn Axis.named_pick(self) -> NamedPick? {
+  :pick(pick) = @term() else return none
+  if pick == :range(Range {}) { none } else { NamedPick { name: try @source.name, pick } }
 }
 
 // The axis as the array has it, or none if it was inserted.

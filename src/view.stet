@@ -121,14 +121,33 @@ pub fn View.forward(self) -> View {
   View(axes)
 }
 
-// A selection that gives this view when it's resolved against the same shape. It has a term for
-// every axis, and no names.
+// A selection that gives this view when it's resolved against the same shape. If it can, it picks
+// by name, and leaves out the axes that are kept whole. Otherwise it has a term for every axis.
 pub fn View.selection(self) -> Selection {
   claim result.resolve(@source()) == self
+
+  if can_pick_by_name(@axes) {
+    return Selection { named: @axes.filter_map(axis => axis.named_pick()) }
+  }
 
   terms = @axes.map(axis => axis.term())
   proof resolves_back(@axes, terms)
   Selection { leading: terms }
+}
+
+// Every axis needs a name, which an inserted one never has. Resolving refuses a pick by a name that
+// two axes share, so they can only share one if both are left out.
+fn can_pick_by_name(axes: [Axis]) -> Bool {
+  var names = Set<Str>(), picked_names = Set<Str>()
+  for axis in axes {
+    name = axis.source.name else return false
+    is_picked = axis.named_pick() is not none
+    if picked_names.has(name) or (is_picked and names.has(name)) { return false }
+    names.add(name)
+    if is_picked { picked_names.add(name) }
+  }
+
+  true
 }
 
 // The claims above are written in these terms.

@@ -62,7 +62,8 @@ test "a piece's views are ordinary views of the chunk and of the result" {
   expect runs_of(last.in_chunk) == [(0, 3), (4, 3)]
   expect "{last.in_result.source()}" == "(lat=3, lon=4)"
   expect runs_of(last.in_result) == [(5, 3), (9, 3)]
-  expect "{last.in_chunk.selection()}" == "0, :2, :3"
+  expect "{last.in_chunk.selection()}" == "time=0, lat=:2, lon=:3"
+  expect "{last.in_result.selection()}" == "lat=1:, lon=1:"
   expect runs_of(last.in_chunk.select(parse("lat=-1"))) == [(4, 3)]
 }
 
