@@ -100,7 +100,7 @@ pub fn select(array: Array, words: [Word]) -> Array? {
 }
 
 // Replaces the dots with a choice for each axis that they stand for.
-fn in_axis_order(edges: [Edge], words: [Word]) -> List<Word>? {
+pub fn in_axis_order(edges: [Edge], words: [Word]) -> List<Word>? {
   var placed = words.filter(word => word is not :by_name(_, _))
   if not placed.has(:dots) { placed.push(:dots) }
   if placed.count(word => word is :dots) > 1 { return none }
@@ -153,6 +153,22 @@ fn along(array: Array, axis: Int, kept: [Int]) -> Array {
   }
 
   result
+}
+
+// How a selection is written for these edges, given its text for the same ones with no names.
+pub fn with_names(text: Str, edges: [Edge]) -> Text {
+  if edges.is_empty() or edges.any(edge => edge.name is none) { return text }
+  if text.contains("newaxis") or text.contains("emptyaxis") { return text }
+
+  var picks = List<Text>()
+  for axis, term in text.split_text(", ").list() {
+    if term == ":" { continue }
+    name = edges[axis].name else panic("they all have names")
+    if edges.count(edge => edge.name == name) > 1 { return text }
+    picks.push("{name.name}={term}")
+  }
+
+  if picks.is_empty() { "..." } else { picks.join(", ") }
 }
 
 // What one chunk holds of an array's elements, in their order.

@@ -1,6 +1,9 @@
 // How a composed selection, or a view's own, is written.
 
 import array_slice { Dimension, Shape, compose, parse }
+import random
+import ./cases { random_edges, random_words, shape_of }
+import ./model
 
 fn grid() -> Shape { Shape.named([("time", 12), ("lat", 180), ("lon", 360)]) }
 
@@ -80,4 +83,29 @@ test "each of a piece's views goes by the names of its own array" {
   pieces = parse("0").resolve(Shape.named([("x", 3), ("x", 4)])).pieces([2, 2])
   expect pieces.map(piece => "{piece.in_chunk.selection()} to {piece.in_result.selection()}")
     == ["0, : to x=:2", "0, : to x=2:"]
+}
+
+test "a chain of selections is written as the model names the same chain with no names" {
+  var rng = random.new(5), by_name = 0, with_shared_name = 0
+  for _ in 0..10_000 {
+    edges = random_edges(edit rng)
+    shape = shape_of(edges)
+    is_shared = edges.any(a => a.name is not none and edges.count(b => b.name == a.name) > 1)
+    var array = model.numbered(edges), so_far = parse("")
+    var nameless = so_far.resolve(Shape(shape.sizes()))
+    for _ in 0..3 {
+      words = random_words(edit rng, array.edges.size)
+      by_position = model.in_axis_order(array.edges, words) else continue
+      array = model.select(array, words) else continue
+      nameless = nameless.select(parse(model.notation(by_position)))
+      so_far = compose(so_far, parse(model.notation(words)), shape)
+      expect "{so_far}" == model.with_names("{nameless.selection()}", edges)
+
+      if so_far.named.is_empty() { continue }
+      by_name += 1
+      if is_shared { with_shared_name += 1 }
+    }
+  }
+
+  expect by_name > 1_000 and with_shared_name > 10
 }
