@@ -1,6 +1,6 @@
 // Runs the built package on inputs that are far larger than the tests'.
 
-import array_slice { Count, Shape, View, compose, parse }
+import array_slice { Count, Dimension, Shape, View, compose, parse }
 
 fn check(what: Str, view: View, run_count: Int, element_count: Int) {
   started = Clock.monotonic()
@@ -37,6 +37,16 @@ fn check_name(what: Str, name: Str) {
   if view.shape() != Shape.named([(name, 2)]) { panic("{what}: picked from another axis") }
 }
 
+// Composes a pick from every axis, which has to be written with all of their names.
+fn check_written(what: Str, names: [Text]) {
+  started = Clock.monotonic()
+  shape = Shape { dimensions: names.map(name => Dimension { size: 3, name }) }
+  both = compose(parse("1:, ".repeat(names.size)), parse("-1, ".repeat(names.size)), shape)
+  text = "{both}"
+  Console.print("{what}: {text.size.with_commas()} bytes in {Clock.monotonic() - started}")
+  if text != names.map(name => "{name}=2").join(", ") { panic("{what}: the text is wrong") }
+}
+
 fn main() {
   cube = Shape([1000, 1000, 100])
   check("every other element", parse("..., ::2").resolve(cube), 50_000_000, 50_000_000)
@@ -61,4 +71,8 @@ fn main() {
 
   check_name("a name with marks", "พื้น".repeat(4_000_000))
   check_name("a name with quotes", `a"`.repeat(25_000_000))
+
+  // Looking for a shared name takes linear time.
+  check_written("a million named axes", List.filled_by(1_000_000, axis => "x{axis}"))
+  check_written("a long name", ["x".repeat(50_000_000)])
 }
