@@ -35,6 +35,9 @@ pub ResolveError is Shown {
   }
 }
 
+// Up to this many names, searching the shape for each is quicker than indexing it.
+const few_names = 16
+
 // Replaces the ellipsis and the names, to leave one pick for each of the shape's axes.
 internal fn spell_out(selection: Selection, shape: Shape) -> List<Term> fails ResolveError {
   claim if succeeds { pick_count(result) == shape.dimensions.size }
@@ -49,6 +52,9 @@ internal fn spell_out(selection: Selection, shape: Shape) -> List<Term> fails Re
     fail :too_many_picks(TooManyPicks { picks: front + back, axes: rank })
   }
 
+  // A view's selection can name every axis, and a search for each would take quadratic time.
+  index = if selection.named.size > few_names { index_names(shape.dimensions) } else { Map() }
+
   var middle = List<Pick?>.filled(rank - front - back, none)
   for done, NamedPick { name, pick } in selection.named {
     invariant middle.size == rank - front - back
@@ -60,7 +66,8 @@ internal fn spell_out(selection: Selection, shape: Shape) -> List<Term> fails Re
       middle[i] == pick_named(selection.named[..done], shape.dimensions[front + i].name)
     }
 
-    at = find_axis(shape, name) - front
+    axis = if index.get(name) is some(:only(found)) { found } else { find_axis(shape, name) }
+    at = axis - front
     if not (0 <= at < middle.size) or middle[at] is not none { fail :picked_twice(name) }
     middle[at] = pick
   }
@@ -80,6 +87,19 @@ fn find_axis(shape: Shape, name: Str) -> Size fails ResolveError {
   first = shape.dimensions.find_where(each => each.name == name) else fail :unknown_name(name)
   if shape.dimensions[first + 1..].any(each => each.name == name) { fail :ambiguous_name(name) }
   first
+}
+
+// Which of a shape's axes have a name.
+type Holder = only(Size) | several
+
+fn index_names(dimensions: [Dimension]) -> Map<Str, Holder> {
+  var index = Map<Str, Holder>()
+  for at, dimension in dimensions {
+    name = dimension.name else continue
+    index[name] = if index.has(name) { :several } else { :only(at) }
+  }
+
+  index
 }
 
 // Makes an axis of each term, and gives the picks their dimensions in order.

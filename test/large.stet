@@ -37,14 +37,16 @@ fn check_name(what: Str, name: Str) {
   if view.shape() != Shape.named([(name, 2)]) { panic("{what}: picked from another axis") }
 }
 
-// Composes a pick from every axis, which has to be written with all of their names.
+// Composes a pick from every axis, which has to be written with all of their names, and read back.
 fn check_written(what: Str, names: [Text]) {
   started = Clock.monotonic()
   shape = Shape { dimensions: names.map(name => Dimension { size: 3, name }) }
   both = compose(parse("1:, ".repeat(names.size)), parse("-1, ".repeat(names.size)), shape)
   text = "{both}"
+  view = parse(text).resolve(shape)
   Console.print("{what}: {text.size.with_commas()} bytes in {Clock.monotonic() - started}")
   if text != names.map(name => "{name}=2").join(", ") { panic("{what}: the text is wrong") }
+  if view != parse("2, ".repeat(names.size)).resolve(shape) { panic("{what}: the view is wrong") }
 }
 
 fn main() {
@@ -72,7 +74,7 @@ fn main() {
   check_name("a name with marks", "พื้น".repeat(4_000_000))
   check_name("a name with quotes", `a"`.repeat(25_000_000))
 
-  // Looking for a shared name takes linear time.
+  // Looking for a shared name takes linear time, and so does finding each name's axis.
   check_written("a million named axes", List.filled_by(1_000_000, axis => "x{axis}"))
   check_written("a long name", ["x".repeat(50_000_000)])
 }

@@ -76,3 +76,18 @@ test "a shared name is refused however far apart its axes are" {
   shape.dimensions[each(2, 5, 70, 299)].name = "x"
   expect parse("x=0").resolve(shape) fails :ambiguous_name("x")
 }
+
+test "many names are matched and refused as a few are" {
+  count = each(1..40)
+  var dimensions = List.filled_by(count, k => Dimension { size: 50, name: "x{k}" })
+  dimensions += List.filled(each(2, 3), Dimension { size: 2, name: "y" })
+  dimensions.push(Dimension { size: 3 })
+  shape = Shape { dimensions }
+
+  picks = List.filled_by(count, k => "x{k}={k}").reversed().join(", ")
+  by_position = List.filled_by(count, k => "{k}").join(", ")
+  expect parse(picks).resolve(shape) == parse(by_position).resolve(shape)
+  expect parse("{picks}, y=0, z=0").resolve(shape) fails :ambiguous_name("y")
+  expect parse("{picks}, z=0, y=0").resolve(shape) fails :unknown_name("z")
+  expect parse("{picks}, {each("x0=1", "1")}").resolve(shape) fails :picked_twice("x0")
+}
