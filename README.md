@@ -114,6 +114,8 @@ Pieces are worked out one at a time, and take no more memory however many there 
 ## What's proved
 These hold for every `Selection`, `Shape` and list of chunk sizes, with any number of axes. They start from the `Selection`, and not from its text.
 - A composed view or selection has the shape that the two would give in turn, and picks the same elements in the same order. Composing fails exactly when one of the two would.
+- A view's selection resolves back to that view, and composing gives the same selection as the view of the two in turn.
+- That selection goes by name exactly when no axis is inserted, every axis has a name, and only those that are kept whole share one. It then has one pick for each axis that has size 0 or isn't kept whole, in the array's order, and nothing else. Each is the pick that the axis would have by position, and none is `:`.
 - A range picks each step from its clipped start to its clipped stop, and nothing outside the axis.
 - The terms before the ellipsis go to the first axes, and those after it to the last. A pick by name goes to the one axis that has that name, and any other axis is kept whole.
 - Resolving fails exactly when there are more picks than axes, an index is outside its axis, or a name is given twice or doesn't belong to just one axis, which the ellipsis stands for.
@@ -129,6 +131,7 @@ These hold for every `Selection`, `Shape` and list of chunk sizes, with any numb
 
 ## What's only tested
 - What the parser reads from a text, and that a selection's text reads back the same.
+- How a view's selection spells each index and range, such as `179` for `-1`, and which bounds it leaves out.
 - That a name in a shape's or an error's text can be copied into a selection.
 - That a caller who changes a `Span`'s field gets a compile error (test/read_only_span.sh).
 - Which of a selection's several faults is reported, the wording of errors, and the column of a `ParseError`.

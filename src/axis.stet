@@ -89,6 +89,8 @@ internal fn Axis.term(self) -> Term {
 
 // That term as a pick by name, or none if the axis has no name or the term is `:`.
 internal fn Axis.named_pick(self) -> NamedPick? {
+  claim (result is none) == (@source.name is none or is_kept_whole(self))
+
   :pick(pick) = @term() else return none
   if pick == :range(Range {}) { none } else { NamedPick { name: try @source.name, pick } }
 }
@@ -106,6 +108,12 @@ pub fn Axis.after(self) -> Dimension? {
 // The array's dimensions and the result's, for use in claims.
 pub spec fn all_before(axes: [Axis]) -> [Dimension] { axes.filter_map(axis => axis.before()) }
 pub spec fn all_after(axes: [Axis]) -> [Dimension] { axes.filter_map(axis => axis.after()) }
+
+// Whether all of an axis's positions are kept in order. An axis of size 0 is written as `0:0`, so
+// it doesn't count.
+pub spec fn is_kept_whole(axis: Axis) -> Bool {
+  axis.role is :kept and axis.span.step == 1 and axis.span.count == axis.source.size > 0
+}
 
 // Whether one axis does the work of two in turn. No axis is needed if neither side has one.
 internal spec fn is_merger(merged: Axis?, outer: Axis, inner: Axis) -> Bool {

@@ -93,8 +93,22 @@ fn find_axis(shape: Shape, name: Str) -> Size fails ResolveError {
 type Holder = only(Size) | several
 
 fn index_names(dimensions: [Dimension]) -> Map<Str, Holder> {
+  claim every name, holder in result {
+    if holder is :only(at) {
+      at < dimensions.size and is_only_axis_named(dimensions, at, name)
+    }
+  }
+
   var index = Map<Str, Holder>()
   for at, dimension in dimensions {
+    invariant every k in 0..at {
+      if dimensions[k].name is some(seen) { index.has(seen) }
+    }
+
+    invariant every seen, holder in index {
+      if holder is :only(k) { k < at and is_only_axis_named(dimensions[..at], k, seen) }
+    }
+
     name = dimension.name else continue
     index[name] = if index.has(name) { :several } else { :only(at) }
   }
