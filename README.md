@@ -112,14 +112,15 @@ Chunk sizes can be any whole numbers, so pass them straight from a file's header
 Pieces are worked out one at a time, and take no more memory however many there are. Each takes about 300 ns with three named axes, and chunks that a step jumps over take no time. An array that's too large for runs can still be split. A piece's views have their own limit, so `runs()` fails on one if its chunk or the result has more than 2^63 - 1 elements, but `spans()` still works.
 
 ## What's proved
-These hold for every `Selection`, `Shape` and list of chunk sizes, with any number of axes. They start from the `Selection`, and not from its text.
+These hold for every `Selection`, `Shape` and list of chunk sizes, with any number of axes. Whether a text is read as the right `Selection`, and written back rightly, is only tested.
 - A composed view or selection has the shape that the two would give in turn, and picks the same elements in the same order. Composing fails exactly when one of the two would.
 - A view's selection resolves back to that view, and composing gives the same selection as the view of the two in turn.
-- That selection goes by name exactly when no axis is inserted, every axis has a name, and only those that are kept whole share one. It then has one pick for each axis that has size 0 or isn't kept whole, in the array's order, and nothing else. Each is the pick that the axis would have by position, and none is `:`.
+- That selection picks by name exactly when every axis has a name, none is inserted, and none that needs a pick shares its name. An axis needs a pick unless it's kept whole and in order, and one of size 0 always does.
+- By name, it has just the picks that are needed, in the array's order. Each is the pick that the axis would have by position, and none is `:`.
 - A range picks each step from its clipped start to its clipped stop, and nothing outside the axis.
 - The terms before the ellipsis go to the first axes, and those after it to the last. A pick by name goes to the one axis that has that name, and any other axis is kept whole.
-- Resolving fails exactly when there are more picks than axes, an index is outside its axis, or a name is given twice or doesn't belong to just one axis, which the ellipsis stands for.
-- A `ResolveError` is true: the name, index, axis or count that it blames is at fault.
+- Resolving fails exactly when there are more picks than axes, an index is outside its axis, a name belongs to no axis or to several, or an axis is picked twice, whether by name or by position.
+- The name, index, axis or count that a `ResolveError` blames is really at fault. If the second of two selections fails, the error is about the first one's result, and not the original array.
 - A result's shape has the count and the name of each axis that isn't dropped, and room for exactly the elements that are selected.
 - `spans()` has one span for each of the array's axes, which stays inside it. It's the one that was picked from that axis, unless an inserted axis is empty. If the array has any axes, looping over the spans gives the result's elements in order, and no others.
 - The runs cover every selected element once and no others, in the result's order (proved.stet). No run could be joined to the next. They're refused only if something is selected from an array of more than 2^63 - 1 elements.
@@ -127,7 +128,8 @@ These hold for every `Selection`, `Shape` and list of chunk sizes, with any numb
 - Copying every piece from its chunk to its place gives exactly the view's result, fills each place once and never takes padding. A piece's two views have the shapes, names and axes that are described above (proved.stet).
 - Pieces come in row-major order of their chunks. No chunk comes twice or has nothing selected, and `total` is the number that come. A piece is whole exactly when it takes all of its chunk but the padding (proved.stet).
 - Splitting fails exactly when the number of sizes is wrong, one is below 1, or more than 2^63 - 1 chunks are touched. The `ChunkError` is the first of those that applies, and blames the first axis that's at fault.
-- No call panics or overflows, and parsing, composing and reading all of the runs or pieces always end. Running out of memory isn't covered.
+- No call panics or overflows, whatever text it's given. That leaves out running out of memory, and a negative size or a step of 0 that your own code supplies (see "What's checked at run time").
+- Parsing, composing and reading all of the runs or pieces always end.
 
 ## What's only tested
 - What the parser reads from a text, and that a selection's text reads back the same.
