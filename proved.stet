@@ -57,6 +57,16 @@ pub proof fn name_picks_its_axis(selection: Selection, shape: Shape, k: Int) {
   }
 }
 
+// A link picks what the user saw from an array that has grown: the same positions of each axis, in
+// the same order and with the same shape.
+pub proof fn link_outlives_growth(view: View, grown: Shape) {
+  require is_grown_from(grown.dimensions, all_before(view.axes))
+
+  claim view.selection().resolve(grown) returns later
+    and later.shape() == view.shape()
+    and later.spans() == view.spans()
+}
+
 // Lists every offset that a caller who follows the runs would read.
 pub fn offsets_read(view: View) -> List<Int> fails TooLarge {
   // Only an array whose offsets don't fit in an Int is refused.
@@ -215,6 +225,13 @@ pub fn all_pieces(view: View, sizes: [Int]) -> List<Piece> fails ChunkError {
   }
 
   found
+}
+
+// Whether the axes are the same, except that some may be larger.
+pub spec fn is_grown_from(grown: [Dimension], before: [Dimension]) -> Bool {
+  grown.size == before.size and every k, dimension in before {
+    grown[k].name == dimension.name and grown[k].size >= dimension.size
+  }
 }
 
 // One view is of the whole chunk and the other is of the result, and they have the same shape.
