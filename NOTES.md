@@ -2,7 +2,6 @@
 
 ## Open questions
 SPEC.md is a brief, so these were decided here.
-- **How is a view written if it picks from an axis that shares its name?** By position, as `1, :, :` is on `(x=3, x=4, y=5)`. The ticket asks for names whenever every axis has one, but `x=1` would be refused (rule 9), which breaks rule 1. A shared name on axes that are left out does no harm, so `y=1` is written by name.
 - **Whose rules do ranges follow?** Python's and NumPy's, which the brief's examples look like: positions start at 0, a range stops before its end, and a negative step goes backward.
 - **How do names and positions mix?** A name refers to one of the axes that the ellipsis stands for. If a term also reaches that axis by position, the selection is refused, since `0, time=1` could mean two things.
 - **How is the array stored?** In row-major order, either densely or in chunks of one size. Column-major storage isn't covered.
@@ -26,6 +25,7 @@ SPEC.md is a brief, so these were decided here.
 14. No chunk comes twice among a view's pieces or has nothing selected, and their total is the number that come.
 15. Composing two selections gives the same selection as the view that applies them in turn.
 16. In a composed selection, or one that a view gives of itself, an axis that's picked by name is never given the pick `:`.
+17. A view's pinned selection picks the same positions, in the same order and with the same shape, from any array that differs only in having larger sizes.
 
 ## Other rules
 - An empty text selects the whole array. Spaces between tokens and a comma at the end are allowed, but square brackets aren't, since NumPy's users could mean a list of indexes by them.
@@ -42,8 +42,8 @@ SPEC.md is a brief, so these were decided here.
 - Every span is empty if an inserted axis is, so that a caller who follows them reads nothing. `newaxis` and then `1:`, on the shape (3), has the shape (0, 3) and one span, whose count is 0. `view.axes` still has the count of 3.
 - An array with no axes has no spans, even if `emptyaxis` selects nothing from it. Only the shape and the runs show that.
 - When two selections are composed, the second is clipped and checked against the first one's result, and its errors count axes there.
-- A composed selection, and the one that any view gives of itself, picks by name if all of the array's axes have names, whatever the user typed. It has a pick for each axis whose term by position isn't `:`, in the array's order, and is `...` if there are none. An axis of size 0 has the term `0:0`, so it's never left out.
-- That selection has a term by position for every axis instead if an axis has no name, the result has an inserted axis, or an axis that would be picked shares its name. An inserted axis that a later index has dropped doesn't count.
+- A composed selection, and any view's `selection()`, picks by name if all of the array's axes have names, whatever the user typed. It has a pick for each axis whose term by position isn't `:`, in the array's order, and is `...` if there are none. An axis of size 0 has the term `0:0`, so it's never left out.
+- That selection has a term by position for every axis instead if an axis has no name, the result has an inserted axis, or an axis that would be picked shares its name. So on `(x=3, x=4, y=5)`, `1` is written as `1, :, :`, but `y=1` keeps its name. An inserted axis that a later index has dropped doesn't count, here or in a pinned selection.
 - A selection that was parsed is written back with the terms that it was given.
 - A view is split by one chunk size for each of the array's axes, and none for an inserted one. A chunk may be larger than the array. Each is stored at its full size, and its padding is never picked.
 - Pieces come in row-major order of their chunks, even if the selection goes backward. An empty result has none, and an array with no axes is one chunk.

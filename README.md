@@ -52,7 +52,8 @@ The notation has no escapes, so a control character in a name, such as a newline
 | `view.shape()` | The result's shape. Axes keep their names. |
 | `view.spans()` | A start, step and count for each of the array's axes. They're all empty if an inserted axis is. `view.axes` has the inserted ones too, and says which are dropped. |
 | `view.select(selection)` | One view of the original array, for a further selection from this view's result. |
-| `view.selection()` | A selection that gives this view. It picks by name if it can, as described below. |
+| `view.selection()` | A short selection that gives this view, for the same shape. It picks by name if it can, as described below. |
+| `view.pinned_selection()` | The selection to put in a link, which still picks the same positions once the array has grown. |
 | `compose(first, second, shape)` | One selection that does the work of both, for that shape. It's the one that the view of the two in turn gives. |
 | `view.runs()` | An iterator of `Run { start, length }`, in elements, for row-major storage. Reading them in turn gives the result. Its `element_count` is their total length. |
 | `view.forward()` | The same elements with backward axes turned around. Its runs are in storage order, so `::-1` takes one read and not one for each element. |
@@ -65,6 +66,29 @@ Reading by the spans gives the result, with one exception. An array with no axes
 A `Span` with fewer than two positions has a step of 1, and an empty one starts at 0. Its fields are read-only, so `span.count -= 1` doesn't compile. Loop with `for i in 0..span.count`, and make a new span with `Span(start, step, count)`. Spans can be compared, printed, and saved as `Json` or `Bytes`.
 
 Runs are worked out one at a time, and take no more memory however many there are. Each takes about 3 to 30 ns with up to four axes, and up to 8 ns more for each further axis.
+
+## Titles and links
+**Put `view.pinned_selection()` in a link,** and in anything else that's kept. `compose` and `view.selection()` give a short text that suits a title, but it only holds for the shape that it was made on. Below, the title would pick 18 times from the grown array, where the user saw 6.
+
+```stet
+import grids/array_slice { Shape, parse }
+
+fn main() {
+  grid = Shape.named([("time", 12), ("lat", 180), ("lon", 360)])
+  view = parse("time=6:12").resolve(grid).select(parse("lat=-1"))
+  title = "{view.selection()}"
+  link = "{view.pinned_selection()}"
+  Console.print(title)  // time=6:, lat=179
+  Console.print(link)  // time=6:12, lat=179, lon=0:360
+
+  grown = Shape.named([("time", 24), ("lat", 180), ("lon", 360)])
+  Console.print("{parse(link).resolve(grown).shape()}")  // (time=6, lon=360)
+}
+```
+
+A pinned selection holds while axes grow at their ends, but not if they shrink or are rearranged. It may then pick other data with no error.
+
+It has a term for every axis, in the view's order, and is `...` if there are none. It picks by name if each of the array's axes has a name that no other has and the result has no inserted axis, and otherwise by position. A range starts at its first position and stops one beyond its last, so `6::3` on 12 positions is `6:10:3`. Only a backward range that reaches 0 has no stop, as in `11::-1`. A range of one position has a step of 1, and an empty one is `0:0`.
 
 ## Reading from chunks
 Zarr, HDF5 and NetCDF-4 store an array in chunks. Give `view.pieces` one chunk size for each of the array's axes, and it says which chunks to fetch, what to take from each and where that goes. This is from demo/chunks.stet, where `load_chunk` stands for your own code:
@@ -114,9 +138,11 @@ Pieces are worked out one at a time, and take no more memory however many there 
 ## What's proved
 These hold for every `Selection`, `Shape` and list of chunk sizes, with any number of axes. Whether a text is read as the right `Selection`, and written back rightly, is only tested.
 - A composed view or selection has the shape that the two would give in turn, and picks the same elements in the same order. Composing fails exactly when one of the two would.
-- A view's selection resolves back to that view, and composing gives the same selection as the view of the two in turn.
+- A view's `selection()` resolves back to that view, and composing gives the same selection as the view of the two in turn.
 - That selection picks by name exactly when every axis has a name, none is inserted, and none that needs a pick shares its name. An axis needs a pick unless it's kept whole and in order, and one of size 0 always does.
 - By name, it has just the picks that are needed, in the array's order. Each is the pick that the axis would have by position, and none is `:`.
+- A view's pinned selection resolves against any array that differs only in having larger sizes, or the same ones. There it has the view's shape and spans, so it picks the same positions in the same order (proved.stet).
+- It has a term for every axis, in the view's order, and picks by name exactly when each axis has a name that no other has and none is inserted.
 - A range picks each step from its clipped start to its clipped stop, and nothing outside the axis.
 - The terms before the ellipsis go to the first axes, and those after it to the last. A pick by name goes to the one axis that has that name, and any other axis is kept whole.
 - Resolving fails exactly when there are more picks than axes, an index is outside its axis, a name belongs to no axis or to several, or an axis is picked twice, whether by name or by position.
@@ -133,7 +159,7 @@ These hold for every `Selection`, `Shape` and list of chunk sizes, with any numb
 
 ## What's only tested
 - What the parser reads from a text, and that a selection's text reads back the same.
-- How a view's selection spells each index and range, such as `179` for `-1`, and which bounds it leaves out.
+- How a view's selection, or its pinned one, spells each index and range, such as `179` for `-1`, and which bounds it leaves out.
 - That a name in a shape's or an error's text can be copied into a selection.
 - That a caller who changes a `Span`'s field gets a compile error (test/read_only_span.sh).
 - Which of a selection's several faults is reported, the wording of errors, and the column of a `ParseError`.

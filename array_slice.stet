@@ -59,7 +59,8 @@ pub fn parse(text: Str) -> Selection fails ParseError {
 }
 
 // Returns one selection that picks from an array of this shape what `first` and then `second`
-// would. It only holds for that shape, since ranges have been clipped to it.
+// would. It only holds for that shape, since ranges have been clipped to it. For a link, use
+// the view's `pinned_selection` instead.
 pub fn compose(first: Selection, second: Selection, shape: Shape) -> Selection fails ResolveError {
   // View.selection claims that its result always resolves, which the second claim leaves out.
   claim if succeeds { result == first.resolve(shape).select(second).selection() }

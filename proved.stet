@@ -23,9 +23,9 @@ import ./src/pieces {
 import ./src/resolve { has_its_axis, is_matched, is_resolved, pick_named, picks_in, spelled_out }
 import ./src/runs { Run, TooLarge }
 import ./src/selection { NamedPick, Selection }
-import ./src/shape { Dimension, Shape }
+import ./src/shape { Dimension, Shape, is_grown_from }
 import ./src/span { Count, Span }
-import ./src/view { View }
+import ./src/view { View, pinned_picks_the_same }
 
 // A pick by name is never ambiguous, ignored or given to another axis: just one axis has that name,
 // and it gets that pick.
@@ -62,9 +62,11 @@ pub proof fn name_picks_its_axis(selection: Selection, shape: Shape, k: Int) {
 pub proof fn link_outlives_growth(view: View, grown: Shape) {
   require is_grown_from(grown.dimensions, all_before(view.axes))
 
-  claim view.selection().resolve(grown) returns later
+  claim view.pinned_selection().resolve(grown) returns later
     and later.shape() == view.shape()
     and later.spans() == view.spans()
+
+  pinned_picks_the_same(view, grown)
 }
 
 // Lists every offset that a caller who follows the runs would read.
@@ -225,13 +227,6 @@ pub fn all_pieces(view: View, sizes: [Int]) -> List<Piece> fails ChunkError {
   }
 
   found
-}
-
-// Whether the axes are the same, except that some may be larger.
-pub spec fn is_grown_from(grown: [Dimension], before: [Dimension]) -> Bool {
-  grown.size == before.size and every k, dimension in before {
-    grown[k].name == dimension.name and grown[k].size >= dimension.size
-  }
 }
 
 // One view is of the whole chunk and the other is of the result, and they have the same shape.

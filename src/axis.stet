@@ -95,6 +95,17 @@ internal fn Axis.named_pick(self) -> NamedPick? {
   if pick == :range(Range {}) { none } else { NamedPick { name: try @source.name, pick } }
 }
 
+// A term that picks the same positions however much the axis grows at its end.
+internal fn Axis.pinned_term(self) -> Term {
+  if @role is :kept { :pick(:range(@span.pinned_range())) } else { @term() }
+}
+
+// That term as a pick by name, or none if the axis has no name.
+internal fn Axis.pinned_pick(self) -> NamedPick? {
+  :pick(pick) = @pinned_term() else return none
+  NamedPick { name: try @source.name, pick }
+}
+
 // The axis as the array has it, or none if it was inserted.
 pub fn Axis.before(self) -> Dimension? {
   if @role is :inserted { none } else { @source }

@@ -44,3 +44,10 @@ pub Shape is Shown {
     "({parts.join(", ")})"
   }
 }
+
+// Whether the axes are the same, except that some may be larger.
+pub spec fn is_grown_from(grown: [Dimension], before: [Dimension]) -> Bool {
+  grown.size == before.size and every k, dimension in before {
+    grown[k].name == dimension.name and grown[k].size >= dimension.size
+  }
+}

@@ -100,6 +100,22 @@ internal fn Span.range(self, size: Count) -> Range {
   }
 }
 
+// A range that resolves to this span on any axis that has room for it.
+internal fn Span.pinned_range(self) -> Range {
+  proved require @fits(Int.max_value())
+  claim every size: Count {
+    if @fits(size) { result.resolve(size) == self }
+  }
+
+  if @count == 0 { return Range { start: 0, stop: 0 } }
+
+  last = @start + (@count - 1) * @step
+  if @step > 0 { return Range { start: @start, stop: last + 1, step: @step } }
+
+  // A stop of -1 would count from the end.
+  Range { start: @start, stop: if last == 0 { none } else { last - 1 }, step: @step }
+}
+
 // Returns the one position that an index picks, or none if it's outside an axis of this size.
 pub fn resolve_index(index: Int, size: Count) -> Span? {
   claim (result is not none) == (-size <= index < size)

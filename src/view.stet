@@ -2,7 +2,7 @@
 
 must not panic
 
-part lemmas/view
+part lemmas/view, lemmas/pinning
 
 import ./axis { Axis, all_after, all_before, are_forward_of, is_kept_whole }
 import ./compose { compose_axes, is_composition }
@@ -12,11 +12,11 @@ import ./layout {
 import ./pieces { ChunkError, Pieces, are_sizes_for, chunks_touched, is_first_fault }
 import ./resolve {
   ResolveError, are_resolved, has_index_outside, is_outside, is_resolved, is_true_of, picks_in,
-  has_its_axis, is_matched, pick_named, spelled_out,
+  has_its_axis, is_matched, is_only_axis_named, pick_named, spelled_out,
 }
 import ./runs { Runs, TooLarge }
 import ./selection { NamedPick, Selection, Term }
-import ./shape { Shape }
+import ./shape { Dimension, Shape, is_grown_from }
 import ./span { Range, Span }
 
 // A selection never reorders axes, so one list holds both the array's and the result's, in order.
@@ -124,6 +124,8 @@ pub fn View.forward(self) -> View {
 
 // A selection that gives this view when it's resolved against the same shape. If it can, it picks
 // by name, and leaves out the axes that are kept whole. Otherwise it has a term for every axis.
+// It suits a title. A link needs `pinned_selection`, since this may pick other data from a larger
+// array.
 pub fn View.selection(self) -> Selection {
   claim result.resolve(@source()) == self
 
@@ -176,6 +178,44 @@ fn can_pick_by_name(axes: [Axis]) -> Bool {
   true
 }
 
+// The selection for a link. It has a term for every axis, and picks the same positions after axes
+// have grown at their ends, but not if they shrink or are rearranged. If it can, it picks by name.
+pub fn View.pinned_selection(self) -> Selection {
+  // What it picks from a larger array is in proved.stet.
+  claim result.trailing.is_empty()
+  claim if has_own_names(@axes) {
+    result.leading.is_empty() and are_pinned_picks_for(result.named, @axes)
+  } else {
+    result.leading == @axes.map(axis => axis.pinned_term()) and result.named.is_empty()
+  }
+
+  if not can_pin_by_name(@axes) {
+    return Selection { leading: @axes.map(axis => axis.pinned_term()) }
+  }
+
+  proof every_axis_is_pinned(@axes)
+  Selection { named: @axes.filter_map(axis => axis.pinned_pick()) }
+}
+
+// Every axis is picked, so each needs a name of its own, which an inserted one never has.
+fn can_pin_by_name(axes: [Axis]) -> Bool {
+  claim result == has_own_names(axes)
+
+  var names = Set<Str>()
+  for at, axis in axes {
+    invariant has_own_names(axes[..at])
+    invariant every seen: Text {
+      names.has(seen) == any k in 0..at { axes[k].source.name == seen }
+    }
+
+    name = axis.source.name else return false
+    if names.has(name) { return false }
+    names.add(name)
+  }
+
+  true
+}
+
 // The claims above are written in these terms.
 
 pub spec fn has_empty_insertion(axes: [Axis]) -> Bool {
@@ -196,6 +236,21 @@ pub spec fn has_usable_names(axes: [Axis]) -> Bool {
 pub spec fn are_picks_for(named: [NamedPick], axes: [Axis]) -> Bool {
   named.size == axes.size and every k, axis in axes {
     axis.source.name == named[k].name and axis.term() == :pick(named[k].pick)
+  }
+}
+
+// Whether no axis is inserted, and each has a name that no other has.
+pub spec fn has_own_names(axes: [Axis]) -> Bool {
+  every k, axis in axes {
+    axis.role is not :inserted
+      and axis.source.name is not none
+      and every other in 0..axes.size { other == k or axes[other].source.name != axis.source.name }
+  }
+}
+
+pub spec fn are_pinned_picks_for(named: [NamedPick], axes: [Axis]) -> Bool {
+  named.size == axes.size and every k, axis in axes {
+    axis.source.name == named[k].name and axis.pinned_term() == :pick(named[k].pick)
   }
 }
 

@@ -49,6 +49,20 @@ fn check_written(what: Str, names: [Text]) {
   if view != parse("2, ".repeat(names.size)).resolve(shape) { panic("{what}: the view is wrong") }
 }
 
+// Pins a pick from every axis, and follows the link once they've all grown.
+fn check_pinned(what: Str, names: [Text], is_by_name: Bool) {
+  started = Clock.monotonic()
+  shape = Shape { dimensions: names.map(name => Dimension { size: 3, name }) }
+  grown = Shape { dimensions: names.map(name => Dimension { size: Int.max_value(), name }) }
+  view = parse("1:, ".repeat(names.size)).resolve(shape)
+  link = "{view.pinned_selection()}"
+  later = parse(link).resolve(grown)
+  Console.print("{what}: {link.size.with_commas()} bytes in {Clock.monotonic() - started}")
+  terms = names.map(name => if is_by_name { "{name}=1:3" } else { "1:3" })
+  if link != terms.join(", ") { panic("{what}: the text is wrong") }
+  if later.spans() != view.spans() { panic("{what}: the link picks other data") }
+}
+
 fn main() {
   cube = Shape([1000, 1000, 100])
   check("every other element", parse("..., ::2").resolve(cube), 50_000_000, 50_000_000)
@@ -75,6 +89,9 @@ fn main() {
   check_name("a name with quotes", `a"`.repeat(25_000_000))
 
   // Looking for a shared name takes linear time, and so does finding each name's axis.
-  check_written("a million named axes", List.filled_by(1_000_000, axis => "x{axis}"))
+  names = List.filled_by(1_000_000, axis => "x{axis}")
+  check_written("a million named axes", names)
   check_written("a long name", ["x".repeat(50_000_000)])
+  check_pinned("a million pinned axes", names, is_by_name: true)
+  check_pinned("the last shares a name", names + ["x0"], is_by_name: false)
 }

@@ -1,6 +1,6 @@
 // The selection that goes in a link, which has to outlive the array's growth.
 
-import array_slice { Shape, Span, View, parse }
+import array_slice { Dimension, Shape, Span, View, compose, parse }
 import random
 import ./cases { agrees, random_edges, random_words, shape_of }
 import ./model
@@ -8,13 +8,60 @@ import ./model
 fn grid(times: Size = 12) -> Shape { Shape.named([("time", times), ("lat", 180), ("lon", 360)]) }
 
 // What a viewer puts in a link.
-fn link(view: View) -> Text { "{view.selection()}" }
+fn link(view: View) -> Text { "{view.pinned_selection()}" }
+
+fn pinned(text: Str, shape: Shape) -> Text {
+  view = parse(text).resolve(shape)
+  expect parse(link(view)) == view.pinned_selection() and parse(link(view)).resolve(shape) == view
+  link(view)
+}
 
 test "a link picks the times that the user saw, once there are more" {
   seen = parse("time=6:12").resolve(grid()).select(parse("lat=-1"))
+  expect link(seen) == "time=6:12, lat=179, lon=0:360"
+  expect "{compose(parse("time=6:12"), parse("lat=-1"), grid())}" == "time=6:, lat=179"
+
   later = parse(link(seen)).resolve(grid(times: 24))
   expect "{later.shape()}" == "(time=6, lon=360)"
   expect later.spans() == [Span(6, 1, 6), Span(179, 1, 1), Span(0, 1, 360)]
+}
+
+test "a pinned range stops just beyond its last position" {
+  expect pinned("time=6::3", grid()) == "time=6:10:3, lat=0:180, lon=0:360"
+  expect pinned("time=::-1, lat=5:5, lon=-1:", grid()) == "time=11::-1, lat=0:0, lon=359:360"
+}
+
+test "a pinned backward range has no stop only if it reaches 0" {
+  (typed, text, span) = each(
+    (":5:-1", "11:5:-1", Span(11, -1, 6)),
+    ("::-5", "11:0:-5", Span(11, -5, 3)),
+    ("10::-5", "10::-5", Span(10, -5, 3)),
+  )
+  expect pinned(typed, Shape([12])) == text
+  expect parse(text).resolve(Shape([30])).spans() == [span]
+}
+
+test "a pinned range of one position goes forward" {
+  expect pinned("0::-1, 3:2:-4, ::99", Shape([5, 5, 5])) == "0:1, 3:4, 0:1"
+}
+
+test "a view is pinned by position unless each axis has a name of its own" {
+  expect pinned("y=1", Shape.named([("x", 3), ("x", 4), ("y", 5)])) == "0:3, 0:4, 1"
+  partly = Shape { dimensions: [Dimension { size: 12, name: "time" }, Dimension { size: 180 }] }
+  expect pinned("time=3", partly) == "3, 0:180"
+  expect pinned("newaxis, time=3", grid()) == "newaxis, 3, 0:180, 0:360"
+  expect pinned("3, emptyaxis", grid()) == "3, emptyaxis, 0:180, 0:360"
+  expect pinned("-1", Shape.named([("sea level", 3), ("", 2)])) == `"sea level"=2, ""=0:2`
+}
+
+test "the smallest and largest arrays can be pinned" {
+  most = Int.max_value()
+  expect pinned("", Shape.named([("time", 0), ("x", 4)])) == "time=0:0, x=0:4"
+  expect pinned("", Shape([])) == "..."
+  expect pinned("newaxis", Shape([])) == "newaxis"
+  expect pinned("", Shape([most])) == "0:9223372036854775807"
+  expect pinned("::{most - 1}", Shape([most])) == "0:{most}:{most - 1}"
+  expect pinned("::-{most - 1}", Shape([most])) == "{most - 1}::-{most - 1}"
 }
 
 test "a link to any chain of selections picks the same positions from a larger array" {
@@ -32,6 +79,12 @@ test "a link to any chain of selections picks the same positions from a larger a
       array = model.select(array, words) else continue
       view = view.select(parse(model.notation(words)))
       expect agrees(view, array)
+
+      // The model doesn't know where an inserted axis stands among dropped ones.
+      terms = link(view).split_text(", ")
+      picks = terms.filter(term => not ["newaxis", "emptyaxis", "..."].has(term))
+      expect picks.join(", ") == model.pinned_picks(array, edges).join(", ")
+      expect parse(link(view)).resolve(shape_of(edges)) == view
 
       later = parse(link(view)).resolve(grown)
       expect later.shape() == view.shape() and later.spans() == view.spans()

@@ -171,6 +171,25 @@ pub fn with_names(text: Str, edges: [Edge]) -> Text {
   if picks.is_empty() { "..." } else { picks.join(", ") }
 }
 
+// How the pinned selection writes its pick from each of the original array's axes.
+pub fn pinned_picks(array: Array, original: [Edge]) -> List<Text> {
+  is_by_name = array.origins.all(origin => origin is not none)
+    and original.all(a => a.name is not none and original.count(b => b.name == a.name) == 1)
+
+  List.filled_by(original.size, axis => {
+    kept = array.positions[axis]
+    pick = if array.origins.has(axis) { pinned_range(kept) } else { "{kept[0]}" }
+    if is_by_name and original[axis].name is some(name) { "{name.name}={pick}" } else { pick }
+  })
+}
+
+fn pinned_range(kept: [Int]) -> Text {
+  last = kept.last() else return "0:0"
+  step = if kept.size == 1 { 1 } else { kept[1] - kept[0] }
+  if step == 1 { return "{kept[0]}:{last + 1}" }
+  if step < 0 and last == 0 { "{kept[0]}::{step}" } else { "{kept[0]}:{last + step.sign()}:{step}" }
+}
+
 // What one chunk holds of an array's elements, in their order.
 pub data Holding { chunk: List<Int>, offsets: List<Int>, places: List<Int>, is_whole: Bool }
 
