@@ -1,7 +1,30 @@
+import random
 import system { FakeStdout }
+import /tests/cases { random_edges, random_words, shape_of }
+import /tests/model
 
 test "it reads the selections from column-major chunks" {
   var stdout = FakeStdout.new()
   with Console = edit stdout { expect main() == 0 }
   expect stdout.out.utf8_lossy().lines() == ["[26, 23, 20, 36, 33, 30]", "[31, 33, 35]"]
+}
+
+test "it reads any chain of selections from column-major chunks of any sizes" {
+  var rng = random.new(7), several = 0
+  for _ in 0..3_000 {
+    edges = random_edges(edit rng)
+    sizes = edges.map(_ => 1 + rng.below(4))
+    var array = model.numbered(edges), view = parse("").resolve(shape_of(edges))
+    for _ in 0..3 {
+      words = random_words(edit rng, array.edges.size)
+      array = model.select(array, words) else continue
+      view = view.select(parse(model.notation(words)))
+      values =
+        read_column_major(view, sizes, chunk => model.column_major_chunk(edges, sizes, chunk))
+      expect values == array.elements
+      if edges.size > 1 and view.pieces(sizes).total > 1 { several += 1 }
+    }
+  }
+
+  expect several > 1_000
 }

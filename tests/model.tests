@@ -220,3 +220,17 @@ fn locate(element: Int, edges: [Edge], chunk_sizes: [Int]) -> (List<Int>, Int) {
 
   (chunk, offset)
 }
+
+// What a chunk of the original array stores if its first axis changes fastest. Padding is -1.
+pub fn column_major_chunk(original: [Edge], chunk_sizes: [Int], chunk: [Int]) -> List<Int> {
+  var stored: List<Int> = [0]
+  for axis, size in chunk_sizes {
+    along_axis = List.filled_by(size, i => chunk[axis] * size + i)
+    stored = along_axis.flat_map(position => stored.map(row => {
+      is_padding = row == -1 or position >= original[axis].size
+      if is_padding { -1 } else { row * original[axis].size + position }
+    }))
+  }
+
+  stored
+}
