@@ -4,7 +4,7 @@
 SPEC.md is a brief, so these were decided here.
 - **Whose rules do ranges follow?** Python's and NumPy's, which the brief's examples look like: positions start at 0, a range stops before its end, and a negative step goes backward.
 - **How do names and positions mix?** A name refers to one of the axes that the ellipsis stands for. If a term also reaches that axis by position, the selection is refused, since `0, time=1` could mean two things.
-- **How is the array stored?** In row-major order, either densely or in chunks of one size. Column-major storage isn't covered.
+- **How is the array stored?** Either densely or in chunks of one size. The package isn't told the order, so runs are always row-major, and a caller reads any other order by spans.
 - **In which order are the runs?** In the selection's, so that reading them one after another gives the result. A caller who wants the fewest reads has to ask for storage order.
 - **Which axis does a chunk error blame in a composed view?** The original array's, since the sizes are its own. A resolve error counts axes in the first selection's result instead.
 

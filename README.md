@@ -55,7 +55,7 @@ The notation has no escapes, so a control character in a name, such as a newline
 | `view.selection()` | A short selection that gives this view, for the same shape. It picks by name if it can, as described below. |
 | `view.pinned_selection()` | The selection to put in a link, which still picks the same positions once the array has grown. |
 | `compose(first, second, shape)` | One selection that does the work of both, for that shape. It's the one that the view of the two in turn gives. |
-| `view.runs()` | An iterator of `Run { start, length }`, in elements, for row-major storage. Reading them in turn gives the result. Its `element_count` is their total length. |
+| `view.runs()` | An iterator of `Run { start, length }`, in elements, for row-major storage only. Reading them in turn gives the result, but gives wrong values from storage in any other order. Its `element_count` is their total length. |
 | `view.forward()` | The same elements with backward axes turned around. Its runs are in storage order, so `::-1` takes one read and not one for each element. |
 | `view.pieces(chunk_sizes)` | An iterator with a `Piece` for each chunk that holds a selected element, or it fails with a `ChunkError`. Its `total` is their number, and is known at once. |
 
@@ -91,7 +91,11 @@ A pinned selection holds while axes grow at their ends, but not if they shrink o
 It has a term for every axis, in the view's order, and is `...` if there are none. It picks by name if each of the array's axes has a name that no other has and the result has no inserted axis, and otherwise by position. A range starts at its first position and stops one beyond its last, so `6::3` on 12 positions is `6:10:3`. Only a backward range that reaches 0 has no stop, as in `11::-1`. A range of one position has a step of 1, and an empty one is `0:0`.
 
 ## Reading from chunks
-Zarr, HDF5 and NetCDF-4 store an array in chunks. Give `view.pieces` one chunk size for each of the array's axes, and it says which chunks to fetch, what to take from each and where that goes. This is from demo/chunks.stet, where `load_chunk` stands for your own code:
+Zarr, HDF5 and NetCDF-4 store an array in chunks. Give `view.pieces` one chunk size for each of the array's axes, and it says which chunks to fetch, what to take from each and where that goes.
+
+**Check the file's storage order before you read by runs.** The package isn't told the order, and its runs are always row-major, which Zarr calls `"order": "C"`. For any other order they give wrong values, and even padding, with no error. A Zarr version 2 file may say `"order": "F"`, which is column-major, so read that as "Column-major chunks" shows below. In version 3, it's a `transpose` codec that changes the order. Refuse any order that your reader doesn't handle.
+
+This reads row-major chunks. It's from demo/chunks.stet, where `load_chunk` stands for your own code:
 
 ```stet
 fn main() {
@@ -116,7 +120,7 @@ fn main() {
 }
 ```
 
-With a size of 4, chunk 0 holds positions 0 to 3 of that axis, chunk 1 holds 4 to 7, and so on. Each chunk is stored at its full size, in row-major order, so one at the array's edge has padding, which is never picked. Pieces come in row-major order of their chunks, even if the selection goes backward, and an empty result has none.
+With a size of 4, chunk 0 holds positions 0 to 3 of that axis, chunk 1 holds 4 to 7, and so on. Each chunk is stored at its full size, so one at the array's edge has padding, which is never picked. Pieces come in row-major order of their chunks, even if the selection goes backward, and an empty result has none.
 
 | A piece's | What it is |
 |-|-|
@@ -134,6 +138,57 @@ Chunk sizes can be any whole numbers, so pass them straight from a file's header
 | `:too_many_chunks` | `the selection touches more than 9223372036854775807 chunks` |
 
 Pieces are worked out one at a time, and take no more memory however many there are. Each takes about 300 ns with three named axes, and chunks that a step jumps over take no time. An array that's too large for runs can still be split. A piece's views have their own limit, so `runs()` fails on one if its chunk or the result has more than 2^63 - 1 elements, but `spans()` still works.
+
+### Column-major chunks
+A piece's spans give positions along each axis, so they hold whatever the storage order. Use `piece.in_chunk.spans()` in place of its runs. `piece.in_result.runs()` is still right, since it's about your own row-major result. This is demo/column_major.stet, and works for any number of axes:
+
+```stet
+import grids/array_slice { Piece, Shape, View, parse }
+
+// Stands for your own code. The array holds 10 × lat + lon, and lat changes fastest in each chunk.
+fn load_chunk(chunk: [Int]) -> List<Int> {
+  List.filled_by(3 * 4, at => (chunk[0] * 3 + at % 3) * 10 + chunk[1] * 4 + at / 3)
+}
+
+// Where a column-major chunk stores each of a piece's elements, in the result's order.
+fn column_major_offsets(piece: Piece, chunk_sizes: [Int]) -> List<Int> {
+  var offsets: List<Int> = [0], stride = 1
+  for axis, span in piece.in_chunk.spans() {
+    along_axis = List.filled_by(span.count, i => (span.start + i * span.step) * stride)
+    offsets = offsets.flat_map(outer => along_axis.map(inner => outer + inner))
+    stride *= chunk_sizes[axis]
+  }
+
+  offsets
+}
+
+// The result is in row-major order, as every view's is.
+fn read_column_major(view: View, chunk_sizes: [Int], load: fn([Int]) -> List<Int>) -> List<Int> {
+  var count = 1
+  for size in view.shape().sizes() { count *= size }
+
+  var result = List.filled(count, 0)
+  for piece in view.pieces(chunk_sizes) {
+    stored = load(piece.chunk)
+    taken = column_major_offsets(piece, chunk_sizes).map(offset => stored[offset])
+    var done = 0
+    for run in piece.in_result.runs() {
+      for i in 0..run.length { result[run.start + i] = taken[done + i] }
+      done += run.length
+    }
+  }
+
+  result
+}
+
+fn main() {
+  shape = Shape.named([("lat", 5), ("lon", 7)])
+  block = parse("lat=2:4, lon=::-3").resolve(shape)
+  Console.print("{read_column_major(block, [3, 4], load_chunk)}")  // [26, 23, 20, 36, 33, 30]
+  row = parse("lat=3, lon=1:6:2").resolve(shape)
+  Console.print("{read_column_major(row, [3, 4], load_chunk)}")  // [31, 33, 35]
+}
+```
 
 ## What's proved
 These hold for every `Selection`, `Shape` and list of chunk sizes, with any number of axes. Whether a text is read as the right `Selection`, and written back rightly, is only tested.
@@ -165,6 +220,7 @@ These hold for every `Selection`, `Shape` and list of chunk sizes, with any numb
 - Which of a selection's several faults is reported, the wording of errors, and the column of a `ParseError`.
 - Where a composed view's spans start and how they step, if it selects nothing.
 - That the proofs' definitions of row-major order and of a chunk's layout are the right ones.
+- That the column-major example reads the right values, for selections and chunks with up to four axes (demo/column_major.tests).
 - That the total comes at once, and that chunks which a step jumps over take no time. The memory that pieces take was measured by hand.
 
 The tests compare the package with a plain model that moves real elements around and sorts them into chunks (tests/model.tests), and the parser and printer with a plain reader (tests/reader.tests). The reader gets every text of up to five tokens from a set of 13, numbers of up to 100 bits, names from all over Unicode and selections of hundreds of terms.

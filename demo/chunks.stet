@@ -1,4 +1,4 @@
-// Reads a selection from an array that's stored in chunks. README.md shows this code.
+// Reads a selection from an array that's stored in row-major chunks. README.md shows this code.
 
 import array_slice { Shape, parse }
 

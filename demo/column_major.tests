@@ -28,3 +28,11 @@ test "it reads any chain of selections from column-major chunks of any sizes" {
 
   expect several > 1_000
 }
+
+const readme: [u8] = embed "../README.md"
+const program: [u8] = embed "column_major.stet"
+
+test "README.md shows the whole of this program, with a user's import" {
+  code = program.cut_bytes("import array_slice").1 else panic("it imports the package")
+  expect readme.contains(concat(["```stet\nimport grids/array_slice", code, "```"]))
+}

@@ -17,7 +17,8 @@ pub data Piece {
   // The chunk's number along each of the array's axes.
   chunk: List<Count>,
 
-  // What to take, as a view of the chunk at its full size.
+  // What to take, as a view of the chunk at its full size. Its runs are only right for a row-major
+  // chunk, so read any other by its spans.
   in_chunk: View,
 
   // Where to put it, as a view of the result.
