@@ -26,6 +26,7 @@ SPEC.md is a brief, so these were decided here.
 15. Composing two selections gives the same selection as the view that applies them in turn.
 16. In a composed selection, or one that a view gives of itself, an axis that's picked by name is never given the pick `:`.
 17. A view's pinned selection picks the same positions, in the same order and with the same shape, from any array that differs only in having larger sizes.
+18. Making a shape from a header's numbers never crashes the caller. It fails exactly when one is negative, and otherwise has just those sizes and names.
 
 ## Other rules
 - An empty text selects the whole array. Spaces between tokens and a comma at the end are allowed, but square brackets aren't, since NumPy's users could mean a list of indexes by them.
@@ -51,4 +52,4 @@ SPEC.md is a brief, so these were decided here.
 - A piece is whole exactly when every element of its chunk, leaving out padding, is selected.
 - The total of pieces is known at once. They come one at a time in constant memory, and chunks that a step jumps over take no time. An array that's too large for runs can still be split.
 - If a split has several faults, one is reported: the wrong number of sizes, or else the first size below 1, or else more than 2^63 - 1 pieces. The first two are errors even if the result is empty.
-- An error about a chunk size names or numbers its axis as a resolve error does.
+- An error about a chunk size or an array's size names or numbers its axis as a resolve error does.

@@ -47,7 +47,8 @@ The notation has no escapes, so a control character in a name, such as a newline
 | Call | What it returns |
 |-|-|
 | `parse(text)` | A `Selection`, or it fails with a `ParseError` that has a message and a column. `"{selection}"` writes it back. |
-| `Shape([12, 180])`, `Shape.named(…)` | A shape. To name only some axes, fill in its `dimensions`. |
+| `Shape([12, 180])`, `Shape.named(…)` | A shape, from sizes that your own code chose. To name only some axes, fill in its `dimensions`. |
+| `Shape.from_sizes([12, 180])`, `Shape.from_named_sizes(…)` | A shape from any whole numbers, such as a file header's, or it fails with a `NegativeSize`. |
 | `selection.resolve(shape)` | A `View`, or it fails with a `ResolveError`. |
 | `view.shape()` | The result's shape. Axes keep their names. |
 | `view.spans()` | A start, step and count for each of the array's axes. They're all empty if an inserted axis is. `view.axes` has the inserted ones too, and says which are dropped. |
@@ -90,6 +91,26 @@ A pinned selection holds while axes grow at their ends, but not if they shrink o
 
 It has a term for every axis, in the view's order, and is `...` if there are none. It picks by name if each of the array's axes has a name that no other has and the result has no inserted axis, and otherwise by position. A range starts at its first position and stops one beyond its last, so `6::3` on 12 positions is `6:10:3`. Only a backward range that reaches 0 has no stop, as in `11::-1`. A range of one position has a step of 1, and an empty one is `0:0`.
 
+## Shapes from a file's header
+**Pass a file's sizes to `Shape.from_sizes` or `Shape.from_named_sizes`,** which take any Ints. `Shape(…)` and `Shape.named(…)` panic on a negative size, so with those a damaged header would stop your program.
+
+```stet
+import grids/array_slice { Shape }
+
+fn main() {
+  names = ["time", "lat", "lon"]
+  sizes = [12, -1, -5]
+  shape = Shape.from_named_sizes(List.filled_by(3, k => (names[k], sizes[k]))) catch error {
+    Console.print("{error}")  // the size of axis "lat" is -1, but must be at least 0
+    return
+  }
+
+  Console.print("{shape}")
+}
+```
+
+A name can be `none`, for a file that only names some axes. A `NegativeSize` has the first negative `size`, with its `axis` and `name`. Its text gives the axis's number, counting from 0, if it has no name.
+
 ## Reading from chunks
 Zarr, HDF5 and NetCDF-4 store an array in chunks. Give `view.pieces` one chunk size for each of the array's axes, and it says which chunks to fetch, what to take from each and where that goes.
 
@@ -99,7 +120,8 @@ This reads row-major chunks. It's from demo/chunks.stet, where `load_chunk` stan
 
 ```stet
 fn main() {
-  view = parse("lat=2:4, lon=::-3").resolve(Shape.named([("lat", 5), ("lon", 7)]))
+  shape = Shape.from_named_sizes([("lat", 5), ("lon", 7)])
+  view = parse("lat=2:4, lon=::-3").resolve(shape)
   pieces = view.pieces([3, 4])
   Console.print("{view.shape()} from {pieces.total} chunks")  // (lat=2, lon=3) from 4 chunks
 
@@ -182,7 +204,7 @@ fn read_column_major(view: View, chunk_sizes: [Int], load: fn([Int]) -> List<Int
 }
 
 fn main() {
-  shape = Shape.named([("lat", 5), ("lon", 7)])
+  shape = Shape.from_named_sizes([("lat", 5), ("lon", 7)])
   block = parse("lat=2:4, lon=::-3").resolve(shape)
   Console.print("{read_column_major(block, [3, 4], load_chunk)}")  // [26, 23, 20, 36, 33, 30]
   row = parse("lat=3, lon=1:6:2").resolve(shape)
@@ -209,7 +231,8 @@ These hold for every `Selection`, `Shape` and list of chunk sizes, with any numb
 - Copying every piece from its chunk to its place gives exactly the view's result, fills each place once and never takes padding. A piece's two views have the shapes, names and axes that are described above (proved.stet).
 - Pieces come in row-major order of their chunks. No chunk comes twice or has nothing selected, and `total` is the number that come. A piece is whole exactly when it takes all of its chunk but the padding (proved.stet).
 - Splitting fails exactly when the number of sizes is wrong, one is below 1, or more than 2^63 - 1 chunks are touched. The `ChunkError` is the first of those that applies, and blames the first axis that's at fault.
-- No call panics or overflows, whatever text it's given. That leaves out running out of memory, and a negative size or a step of 0 that your own code supplies (see "What's checked at run time").
+- `Shape.from_sizes` and `Shape.from_named_sizes` never panic, and fail exactly when a size is negative. The error has the first such size, and its axis's number and name. Otherwise the shape has just the sizes and names that were given.
+- No call panics or overflows, whatever text it's given. That leaves out running out of memory, and a negative size or a step of 0 that your own code puts straight into a `Shape`, a `Range` or a `Span` (see "What's checked at run time").
 - Parsing, composing and reading all of the runs or pieces always end.
 
 ## What's only tested
@@ -226,4 +249,4 @@ These hold for every `Selection`, `Shape` and list of chunk sizes, with any numb
 The tests compare the package with a plain model that moves real elements around and sorts them into chunks (tests/model.tests), and the parser and printer with a plain reader (tests/reader.tests). The reader gets every text of up to five tokens from a set of 13, numbers of up to 100 bits, names from all over Unicode and selections of hundreds of terms.
 
 ## What's checked at run time
-A size can't be negative and a step can't be 0. If your own code builds a `Shape`, a `Range` or a `Span` that breaks this, it panics there, so pass numbers from outside through `Count.of` or `Step.of`. `parse` refuses a step of 0 with an error.
+A size can't be negative and a step can't be 0. If your own code builds a `Shape`, a `Range` or a `Span` that breaks this, it panics there. So make a shape from a file's numbers with `Shape.from_sizes` or `Shape.from_named_sizes`, and pass other numbers from outside through `Count.of` or `Step.of`. `parse` refuses a step of 0 with an error.

@@ -20,6 +20,7 @@ import ./src/view
 pub type Count = span.Count
 pub type Dimension = shape.Dimension
 pub type Shape = shape.Shape
+pub type NegativeSize = shape.NegativeSize
 
 // What the user asks for.
 pub type Selection = selection.Selection

@@ -8,7 +8,8 @@ fn load_chunk(chunk: [Int]) -> List<Int> {
 }
 
 fn main() {
-  view = parse("lat=2:4, lon=::-3").resolve(Shape.named([("lat", 5), ("lon", 7)]))
+  shape = Shape.from_named_sizes([("lat", 5), ("lon", 7)])
+  view = parse("lat=2:4, lon=::-3").resolve(shape)
   pieces = view.pieces([3, 4])
   Console.print("{view.shape()} from {pieces.total} chunks")  // (lat=2, lon=3) from 4 chunks
 

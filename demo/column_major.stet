@@ -39,7 +39,7 @@ fn read_column_major(view: View, chunk_sizes: [Int], load: fn([Int]) -> List<Int
 }
 
 fn main() {
-  shape = Shape.named([("lat", 5), ("lon", 7)])
+  shape = Shape.from_named_sizes([("lat", 5), ("lon", 7)])
   block = parse("lat=2:4, lon=::-3").resolve(shape)
   Console.print("{read_column_major(block, [3, 4], load_chunk)}")  // [26, 23, 20, 36, 33, 30]
   row = parse("lat=3, lon=1:6:2").resolve(shape)

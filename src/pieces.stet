@@ -42,8 +42,10 @@ pub ChunkError is Shown {
     match self {
       :wrong_size_count(WrongSizeCount { sizes, axes }) =>
         "the array has {axes.with_noun("axis", "axes")}, but the chunks have {sizes}"
-      :size_below_one(SizeBelowOne { size, axis, dimension }) =>
-        "the chunk size of axis {axis_label(axis, dimension)} is {size}, but must be at least 1"
+      :size_below_one(SizeBelowOne { size, axis, dimension }) => {
+        label = axis_label(axis, dimension.name)
+        "the chunk size of axis {label} is {size}, but must be at least 1"
+      }
       :too_many_chunks => "the selection touches more than {Int.max_value()} chunks"
     }
   }

@@ -4,7 +4,6 @@ must not panic
 
 import ./parser { is_bare_name }
 import ./selection { Pick, Selection, Term }
-import ./shape { Dimension }
 import ./span { Count, Range }
 
 // The named picks come first. The ellipsis is only written if something follows it, or if there
@@ -25,8 +24,8 @@ internal fn name_text(name: Str) -> Text {
 internal fn quoted_name(name: Str) -> Text { "\"{name.replace("\"", "\"\"")}\"" }
 
 // An error calls an axis by its name, or by its number if it has none.
-internal fn axis_label(axis: Count, dimension: Dimension) -> Text {
-  if dimension.name is some(name) { quoted_name(name) } else { "{axis}" }
+internal fn axis_label(axis: Count, name: Str?) -> Text {
+  if name is some(text) { quoted_name(text) } else { "{axis}" }
 }
 
 fn term_text(term: Term) -> Text {

@@ -23,7 +23,7 @@ pub ResolveError is Shown {
   fn text(self) -> Text {
     match self {
       :outside(IndexOutside { index, axis, dimension }) => {
-        label = axis_label(axis, dimension)
+        label = axis_label(axis, dimension.name)
         "index {index} is outside axis {label}, whose size is {dimension.size}"
       }
       :too_many_picks(TooManyPicks { picks, axes }) =>

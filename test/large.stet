@@ -63,6 +63,23 @@ fn check_pinned(what: Str, names: [Text], is_by_name: Bool) {
   if later.spans() != view.spans() { panic("{what}: the link picks other data") }
 }
 
+// Makes a shape from a header's names and sizes, and then from its sizes with a bad one at the end.
+fn check_header(what: Str, names: [Text]) {
+  started = Clock.monotonic()
+  shape = Shape.from_named_sizes(names.map(name => (name, Int.max_value())))
+  if shape != Shape.named(names.map(name => (name, Int.max_value()))) {
+    panic("{what}: the shape is wrong")
+  }
+
+  _ = Shape.from_sizes(List.filled(names.size, Int.max_value()) + [-1]) catch error {
+    Console.print("{what}: {names.size.with_commas()} sizes in {Clock.monotonic() - started}")
+    if error.axis != names.size { panic("{what}: blamed axis {error.axis}") }
+    return
+  }
+
+  panic("{what}: a negative size was accepted")
+}
+
 fn main() {
   cube = Shape([1000, 1000, 100])
   check("every other element", parse("..., ::2").resolve(cube), 50_000_000, 50_000_000)
@@ -94,4 +111,5 @@ fn main() {
   check_written("a long name", ["x".repeat(50_000_000)])
   check_pinned("a million pinned axes", names, is_by_name: true)
   check_pinned("the last shares a name", names + ["x0"], is_by_name: false)
+  check_header("a long header", names)
 }
