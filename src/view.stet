@@ -193,7 +193,6 @@ pub fn View.pinned_selection(self) -> Selection {
     return Selection { leading: @axes.map(axis => axis.pinned_term()) }
   }
 
-  proof every_axis_is_pinned(@axes)
   Selection { named: @axes.filter_map(axis => axis.pinned_pick()) }
 }
 
@@ -203,6 +202,7 @@ fn can_pin_by_name(axes: [Axis]) -> Bool {
 
   var names = Set<Str>()
   for at, axis in axes {
+    // The axes so far have different names, and the set holds just those.
     invariant has_own_names(axes[..at])
     invariant every seen: Text {
       names.has(seen) == any k in 0..at { axes[k].source.name == seen }

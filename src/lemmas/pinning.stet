@@ -16,7 +16,6 @@ pub proof fn pinned_picks_the_same(view: View, grown: Shape) {
     pinned_names_spell_the_terms(view.axes, pinned, grown.dimensions)
   }
 
-  prove is_matched(pinned, grown.dimensions) and spelled_out(pinned, grown.dimensions) == terms
   if pinned.resolve(grown) returns later { alike_axes_pick_the_same(later.axes, view.axes) }
 }
 
@@ -54,9 +53,7 @@ proof fn pinned_names_spell_the_terms(axes: [Axis], pinned: Selection, grown: [D
   claim is_matched(pinned, grown)
   claim spelled_out(pinned, grown) == axes.map(axis => axis.pinned_term())
 
-  sources_are_dimensions(axes)
   distinct_names_are_found(pinned.named)
-  prove every k in 0..axes.size { is_only_axis_named(grown, k, pinned.named[k].name) }
 }
 
 proof fn distinct_names_are_found(named: [NamedPick]) {
@@ -68,14 +65,6 @@ proof fn distinct_names_are_found(named: [NamedPick]) {
   decreases named.size
 
   if named.size > 0 { distinct_names_are_found(named[..named.size - 1]) }
-}
-
-proof fn every_axis_is_pinned(axes: [Axis]) {
-  require every axis in axes { axis.source.name is not none }
-  claim are_pinned_picks_for(axes.filter_map(axis => axis.pinned_pick()), axes)
-  decreases axes.size
-
-  if axes.size > 0 { every_axis_is_pinned(axes[..axes.size - 1]) }
 }
 
 proof fn alike_axes_pick_the_same(later: [Axis], axes: [Axis]) {
