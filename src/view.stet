@@ -12,7 +12,7 @@ import ./layout {
 import ./pieces { ChunkError, Pieces, are_sizes_for, chunks_touched, is_first_fault }
 import ./resolve {
   ResolveError, are_resolved, has_index_outside, is_outside, is_resolved, is_true_of, picks_in,
-  has_its_axis, is_matched, is_only_axis_named, pick_named, spelled_out,
+  has_its_axis, is_matched, pick_named, spelled_out,
 }
 import ./runs { Runs, TooLarge }
 import ./selection { NamedPick, Selection, Term }
