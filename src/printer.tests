@@ -8,6 +8,10 @@ test "a selection is written in one tidy form" {
   expect "{parse("")}" == "..."
 }
 
+test "names are written first, and an ellipsis at the end is left out" {
+  expect "{parse("0, ..., lat=1")}" == "lat=1, 0"
+}
+
 test "any selection reads back as itself" (selection: Selection) {
   expect parse("{selection}") == selection
 }

@@ -78,3 +78,8 @@ test "two selections become one that can be written down" {
   expect composed("newaxis", "0", []) == "..."
   expect composed("10", "...", [10]) fails :outside(_)
 }
+
+test "an error in the second selection counts axes in the first one's result" {
+  shown = composed("0", ":, 6", [4, 5, 6]) catch error { "{error}" }
+  expect shown == "index 6 is outside axis 1, whose size is 6"
+}

@@ -2,7 +2,7 @@
 
 import array_slice { Dimension, Shape, Span, View, compose, parse }
 import random
-import ./cases { agrees, random_edges, random_words, shape_of }
+import ./cases { agrees, outcome, random_edges, random_words, shape_of }
 import ./model
 
 fn grid(times: Size = 12) -> Shape { Shape.named([("time", times), ("lat", 180), ("lon", 360)]) }
@@ -24,6 +24,28 @@ test "a link picks the times that the user saw, once there are more" {
   later = parse(link(seen)).resolve(grid(times: 24))
   expect "{later.shape()}" == "(time=6, lon=360)"
   expect later.spans() == [Span(6, 1, 6), Span(179, 1, 1), Span(0, 1, 360)]
+}
+
+test "a link is clipped or refused like any other selection, if the array has shrunk" {
+  kept = "time=6:12, lat=179, lon=0:360"
+  expect outcome(kept, grid(times: 8)) == "(time=2, lon=360)"
+  expect outcome(kept, Shape.named([("time", 12), ("lat", 90), ("lon", 360)]))
+    == `index 179 is outside axis "lat", whose size is 90`
+}
+
+test "a forward view is written and pinned with its axes turned around" {
+  forward = parse("time=::-5, lon=::-1").resolve(grid()).forward()
+  expect "{forward.selection()}" == "time=1::5"
+  expect link(forward) == "time=1:12:5, lat=0:180, lon=0:360"
+}
+
+test "a later selection can drop an inserted axis or add one, which decides if names are used" {
+  dropped = parse("newaxis, time=3").resolve(grid()).select(parse("0"))
+  expect link(dropped) == "time=3, lat=0:180, lon=0:360"
+
+  added = parse("time=3").resolve(grid()).select(parse("newaxis"))
+  expect "{added.selection()}" == "3, newaxis, :, :"
+  expect link(added) == "3, newaxis, 0:180, 0:360"
 }
 
 test "a pinned range stops just beyond its last position" {

@@ -67,6 +67,22 @@ test "a piece's views are ordinary views of the chunk and of the result" {
   expect runs_of(last.in_chunk.select(parse("lat=-1"))) == [(4, 3)]
 }
 
+test "a piece's views can be pinned" {
+  pieces = split("lat=2:4, lon=::-3", Shape.named([("lat", 5), ("lon", 7)]), [3, 4])
+  first = pieces.first() else panic("there should be a piece")
+  expect first.chunk == [0, 0]
+  expect "{first.in_chunk.pinned_selection()}" == "lat=2:3, lon=3::-3"
+  expect "{first.in_result.pinned_selection()}" == "lat=0:1, lon=1:3"
+}
+
+test "a piece's view of its chunk can be split into smaller chunks" {
+  outer = split("1::3", Shape([16]), [8]).first() else panic("there should be a piece")
+  inner = outer.in_chunk.pieces([4])
+  expect inner.total == 2
+  expect inner.map(described)
+    == ["[0] takes (1, 1, 1), puts (0, 1, 1)", "[1] takes (0, 3, 2), puts (1, 1, 2)"]
+}
+
 test "a composed view with an inserted axis is split" {
   pieces = parse("newaxis, ::-2").resolve(Shape([10])).select(parse(":, 1:4")).pieces([4])
   expect pieces.total == 2
