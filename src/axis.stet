@@ -2,7 +2,6 @@
 
 must not panic
 
-import ./selection { NamedPick, Term }
 import ./shape { Dimension }
 import ./span { Range, Span, resolve_index }
 
@@ -76,34 +75,6 @@ internal fn Axis.joined_with(self, next: Axis) -> Axis? {
     source: Dimension { size: @source.size * size },
     span: Span(@span.start * size, 1, @span.count * size),
   }
-}
-
-// A term that resolves to this axis.
-internal fn Axis.term(self) -> Term {
-  match @role {
-    :kept => :pick(:range(@span.range(@source.size)))
-    :dropped => :pick(:index(@span.start))
-    :inserted => if @span.count == 0 { :empty_axis } else { :new_axis }
-  }
-}
-
-// That term as a pick by name, or none if the axis has no name or the term is `:`.
-internal fn Axis.named_pick(self) -> NamedPick? {
-  claim (result is none) == (@source.name is none or is_kept_whole(self))
-
-  :pick(pick) = @term() else return none
-  if pick == :range(Range {}) { none } else { NamedPick { name: try @source.name, pick } }
-}
-
-// A term that picks the same positions however much the axis grows at its end.
-internal fn Axis.pinned_term(self) -> Term {
-  if @role is :kept { :pick(:range(@span.pinned_range())) } else { @term() }
-}
-
-// That term as a pick by name, or none if the axis has no name.
-internal fn Axis.pinned_pick(self) -> NamedPick? {
-  :pick(pick) = @pinned_term() else return none
-  NamedPick { name: try @source.name, pick }
 }
 
 // The axis as the array has it, or none if it was inserted.

@@ -77,8 +77,9 @@ fn clip(bound: Int, size: Count, low: Int, high: Int) -> Int {
   max(low, min(if bound < 0 { bound + size } else { bound }, high))
 }
 
-// A range that resolves to this span. It leaves out a bound wherever that means the same.
-internal fn Span.range(self, size: Count) -> Range {
+// A range that resolves to this span on an axis of just this size. It leaves out a bound wherever
+// that means the same.
+internal fn Span.short_range(self, size: Count) -> Range {
   proved require @fits(size)
   claim result.resolve(size) == self
 

@@ -4,20 +4,21 @@ must not panic
 
 part lemmas/view, lemmas/pinning
 
-import ./axis { Axis, all_after, all_before, are_forward_of, is_kept_whole }
+import ./axis { Axis, all_after, all_before, are_forward_of }
 import ./compose { compose_axes, is_composition }
 import ./layout {
   count_by_spans, elements_in, offset_by_spans, offset_of, picked_count, split_offset, stored_count,
 }
 import ./pieces { ChunkError, Pieces, are_sizes_for, chunks_touched, is_first_fault }
-import ./resolve {
-  ResolveError, are_resolved, has_index_outside, is_outside, is_resolved, is_true_of, picks_in,
-  has_its_axis, is_matched, pick_named, spelled_out,
-}
+import ./resolve { ResolveError, are_resolved, has_index_outside, is_true_of, picks_in }
 import ./runs { Runs, TooLarge }
-import ./selection { NamedPick, Selection, Term }
+import ./selection { Selection, Term }
 import ./shape { Dimension, Shape, is_grown_from }
 import ./span { Range, Span }
+import ./writing {
+  is_written, picks_match_dimensions, resolves_back, terms_for, write_selection,
+  written_spells_the_terms,
+}
 
 // A selection never reorders axes, so one list holds both the array's and the result's, in order.
 pub type View { pub readonly axes: List<Axis> }
@@ -128,130 +129,32 @@ pub fn View.forward(self) -> View {
 // array.
 pub fn View.selection(self) -> Selection {
   claim result.resolve(@source()) == self
-
-  // By name, each axis that isn't kept whole has the pick that it would have by position.
-  spec terms = @axes.map(axis => axis.term())
-  spec picked = @axes.filter(axis => not is_kept_whole(axis))
-  claim if has_usable_names(@axes) {
-    result.leading.is_empty() and result.trailing.is_empty() and are_picks_for(result.named, picked)
-  } else {
-    result.leading == terms and result.trailing.is_empty() and result.named.is_empty()
-  }
+  claim is_written(result, @axes, :short)
 
   // No pick by name is `:`.
   claim every named in result.named {
     named.pick is not :range(Range { start: none, stop: none, step: 1 })
   }
 
-  proof resolves_back(@axes, terms)
-  if not can_pick_by_name(@axes) { return Selection { leading: @axes.map(axis => axis.term()) } }
-
-  selection = Selection { named: @axes.filter_map(axis => axis.named_pick()) }
-  proof names_spell_the_terms(@axes, selection)
+  selection = write_selection(@axes, :short)
+  proof written_spells_the_terms(selection, @axes, :short, all_before(@axes))
+  proof resolves_back(@axes, terms_for(@axes, :short))
   selection
-}
-
-// Every axis needs a name, which an inserted one never has. Resolving refuses a pick by a name that
-// two axes share, so they can only share one if both are left out.
-fn can_pick_by_name(axes: [Axis]) -> Bool {
-  claim result == has_usable_names(axes)
-
-  var names = Set<Str>(), picked_names = Set<Str>()
-  for at, axis in axes {
-    invariant has_usable_names(axes[..at])
-    invariant every seen: Text {
-      names.has(seen) == any k in 0..at { axes[k].source.name == seen }
-    }
-
-    invariant every seen: Text {
-      picked_names.has(seen)
-        == any k in 0..at { axes[k].source.name == seen and not is_kept_whole(axes[k]) }
-    }
-
-    name = axis.source.name else return false
-    is_picked = axis.named_pick() is not none
-    if picked_names.has(name) or (is_picked and names.has(name)) { return false }
-    names.add(name)
-    if is_picked { picked_names.add(name) }
-  }
-
-  true
 }
 
 // The selection for a link. It has a term for every axis, and picks the same positions after axes
 // have grown at their ends, but not if they shrink or are rearranged. If it can, it picks by name.
 pub fn View.pinned_selection(self) -> Selection {
   // What it picks from a larger array is in proved.stet.
-  claim result.trailing.is_empty()
-  claim if has_own_names(@axes) {
-    result.leading.is_empty() and are_pinned_picks_for(result.named, @axes)
-  } else {
-    result.leading == @axes.map(axis => axis.pinned_term()) and result.named.is_empty()
-  }
+  claim is_written(result, @axes, :pinned)
 
-  if not can_pin_by_name(@axes) {
-    return Selection { leading: @axes.map(axis => axis.pinned_term()) }
-  }
-
-  Selection { named: @axes.filter_map(axis => axis.pinned_pick()) }
-}
-
-// Every axis is picked, so each needs a name of its own, which an inserted one never has.
-fn can_pin_by_name(axes: [Axis]) -> Bool {
-  claim result == has_own_names(axes)
-
-  var names = Set<Str>()
-  for at, axis in axes {
-    // The axes so far have different names, and the set holds just those.
-    invariant has_own_names(axes[..at])
-    invariant every seen: Text {
-      names.has(seen) == any k in 0..at { axes[k].source.name == seen }
-    }
-
-    name = axis.source.name else return false
-    if names.has(name) { return false }
-    names.add(name)
-  }
-
-  true
+  write_selection(@axes, :pinned)
 }
 
 // The claims above are written in these terms.
 
 pub spec fn has_empty_insertion(axes: [Axis]) -> Bool {
   any axis in axes { axis.role is :inserted and axis.span.count == 0 }
-}
-
-// Whether no axis is inserted, each has a name, and only those that are kept whole share one.
-pub spec fn has_usable_names(axes: [Axis]) -> Bool {
-  every k, axis in axes {
-    axis.role is not :inserted
-      and axis.source.name is not none
-      and (is_kept_whole(axis) or every other in 0..axes.size {
-        other == k or axes[other].source.name != axis.source.name
-      })
-  }
-}
-
-pub spec fn are_picks_for(named: [NamedPick], axes: [Axis]) -> Bool {
-  named.size == axes.size and every k, axis in axes {
-    axis.source.name == named[k].name and axis.term() == :pick(named[k].pick)
-  }
-}
-
-// Whether no axis is inserted, and each has a name that no other has.
-pub spec fn has_own_names(axes: [Axis]) -> Bool {
-  every k, axis in axes {
-    axis.role is not :inserted
-      and axis.source.name is not none
-      and every other in 0..axes.size { other == k or axes[other].source.name != axis.source.name }
-  }
-}
-
-pub spec fn are_pinned_picks_for(named: [NamedPick], axes: [Axis]) -> Bool {
-  named.size == axes.size and every k, axis in axes {
-    axis.source.name == named[k].name and axis.pinned_term() == :pick(named[k].pick)
-  }
 }
 
 // What's picked from each of the array's own axes.

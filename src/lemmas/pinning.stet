@@ -10,12 +10,8 @@ pub proof fn pinned_picks_the_same(view: View, grown: Shape) {
     and has_empty_insertion(later.axes) == has_empty_insertion(view.axes)
 
   pinned = view.pinned_selection()
-  terms = view.axes.map(axis => axis.pinned_term())
-  pinned_terms_resolve(view.axes, terms, grown.dimensions)
-  if has_own_names(view.axes) {
-    pinned_names_spell_the_terms(view.axes, pinned, grown.dimensions)
-  }
-
+  written_spells_the_terms(pinned, view.axes, :pinned, grown.dimensions)
+  pinned_terms_resolve(view.axes, terms_for(view.axes, :pinned), grown.dimensions)
   if pinned.resolve(grown) returns later { alike_axes_pick_the_same(later.axes, view.axes) }
 }
 
@@ -29,7 +25,7 @@ spec fn are_alike(later: [Axis], axes: [Axis]) -> Bool {
 }
 
 proof fn pinned_terms_resolve(axes: [Axis], terms: [Term], grown: [Dimension]) {
-  require terms == axes.map(axis => axis.pinned_term()), is_grown_from(grown, all_before(axes))
+  require terms == terms_for(axes, :pinned), is_grown_from(grown, all_before(axes))
   claim picks_in(terms) == grown.size
   claim not has_index_outside(terms, grown)
   claim every later: List<Axis> {
@@ -44,27 +40,6 @@ proof fn pinned_terms_resolve(axes: [Axis], terms: [Term], grown: [Dimension]) {
   } by {
     picks_match_dimensions(axes[..k], terms[..k])
   }
-}
-
-proof fn pinned_names_spell_the_terms(axes: [Axis], pinned: Selection, grown: [Dimension]) {
-  require has_own_names(axes), is_grown_from(grown, all_before(axes))
-  require pinned.leading.is_empty(), pinned.trailing.is_empty()
-  require are_pinned_picks_for(pinned.named, axes)
-  claim is_matched(pinned, grown)
-  claim spelled_out(pinned, grown) == axes.map(axis => axis.pinned_term())
-
-  distinct_names_are_found(pinned.named)
-}
-
-proof fn distinct_names_are_found(named: [NamedPick]) {
-  require every k in 0..named.size {
-    every j in 0..k { named[j].name != named[k].name }
-  }
-
-  claim every each in named { pick_named(named, each.name) == each.pick }
-  decreases named.size
-
-  if named.size > 0 { distinct_names_are_found(named[..named.size - 1]) }
 }
 
 proof fn alike_axes_pick_the_same(later: [Axis], axes: [Axis]) {
