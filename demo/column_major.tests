@@ -1,6 +1,6 @@
 import random
 import system { FakeStdout }
-import /tests/cases { random_edges, random_words, shape_of }
+import /tests/helpers { random_edges, random_words, shape_of }
 import /tests/model
 
 test "it reads the selections from column-major chunks" {

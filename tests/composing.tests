@@ -1,6 +1,6 @@
 import array_slice { Count, Shape, Span, View, compose, parse }
 import random
-import ./cases { agrees, random_edges, random_words, shape_of }
+import ./helpers { agrees, random_edges, random_words, shape_of }
 import ./model
 
 fn in_turn(shape: Shape, texts: [Str]) -> View {

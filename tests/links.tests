@@ -2,7 +2,7 @@
 
 import array_slice { Dimension, Shape, Span, View, compose, parse }
 import random
-import ./cases { agrees, outcome, random_edges, random_words, shape_of }
+import ./helpers { agrees, outcome, random_edges, random_words, shape_of }
 import ./model
 
 fn grid(times: Size = 12) -> Shape { Shape.named([("time", times), ("lat", 180), ("lon", 360)]) }

@@ -2,7 +2,7 @@
 
 import array_slice { Dimension, NamedPick, Run, Selection, Shape, parse }
 import unicode
-import ./cases { outcome }
+import ./helpers { outcome }
 import ./reader { read_selection }
 
 test "a shape puts a name in quotes only if it needs them" {

@@ -1,6 +1,6 @@
 import array_slice { Dimension, Shape, View, parse }
 import random
-import ./cases { agrees, outcome, random_edges, random_words, shape_of }
+import ./helpers { agrees, outcome, random_edges, random_words, shape_of }
 import ./model { Edge, Word }
 
 // Returns whether the selection picked anything.

@@ -1,6 +1,6 @@
 import array_slice { Count, Run, Shape, TooLarge, parse }
 import random
-import ./cases { random_edges, random_words, shape_of }
+import ./helpers { random_edges, random_words, shape_of }
 import ./model
 
 fn runs_of(text: Str, sizes: [Count]) -> List<(Int, Int)> {
@@ -86,7 +86,7 @@ test "runs are worked out one at a time" {
   expect runs.element_count == 1 << 60 and runs.get(3) == Run { start: 6, length: 1 }
 }
 
-// Listing all of these would look like a hang, as it did to the fuzzer.
+// There are far too many to list.
 test "a huge backward range has a run for each element" {
   width = Int.max_value() / 49
   runs = parse("6,1,::-1").resolve(Shape([7, 7, width])).runs()

@@ -14,7 +14,8 @@ test "a caller can read, compare, print and make a span" {
 
 data Saved is Json, Bytes { span: Span }
 
-test "a span is saved as it was before its fields were read-only" {
+// Callers keep spans in their own files, which a new form would make unreadable.
+test "a span's saved form never changes" {
   saved = Saved { span: Span(4, -1, 5) }
   text = `{"span":{"start":4,"step":-1,"count":5}}`
   expect json.encode(saved) == text and json.decode<Saved>(text) == saved

@@ -2,7 +2,7 @@
 
 import array_slice { Dimension, Shape, compose, parse }
 import random
-import ./cases { random_edges, random_words, shape_of }
+import ./helpers { random_edges, random_words, shape_of }
 import ./model
 
 fn grid() -> Shape { Shape.named([("time", 12), ("lat", 180), ("lon", 360)]) }

@@ -1,8 +1,9 @@
-// Compares pieces with the model's. The ticket's own cases are in pieces.tests.
+// Compares pieces with the model's, for many selections and chunk sizes. piece_examples.tests has
+// the cases that were worked out by hand.
 
 import array_slice { Dimension, Piece, Role, Shape, View, parse }
 import random
-import ./cases { random_edges, random_words, shape_of }
+import ./helpers { random_edges, random_words, shape_of }
 import ./model { Array, Edge, Holding, Word }
 
 fn offsets(view: View) -> List<Int> {

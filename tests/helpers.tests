@@ -1,4 +1,4 @@
-// Inputs for the model and the package, and ways to compare their answers.
+// What the tests share: inputs for the model and the package, and ways to compare their answers.
 
 import array_slice { Dimension, Shape, Span, View, parse }
 import random { Rng }

@@ -1,3 +1,6 @@
+// Pieces and chunk errors that were worked out by hand. pieces_against_model.tests tries many more
+// selections and chunk sizes.
+
 import array_slice {
   Dimension, Piece, Pieces, Shape, SizeBelowOne, Span, View, WrongSizeCount, parse,
 }
