@@ -1,6 +1,6 @@
 import random
 import system { FakeStdout }
-import /tests/helpers { random_edges, random_words, shape_of }
+import /tests/helpers { Turn, random_chain, random_edges }
 import /tests/model
 
 test "it reads the selections from column-major chunks" {
@@ -14,11 +14,7 @@ test "it reads any chain of selections from column-major chunks of any sizes" {
   for _ in 0..3_000 {
     edges = random_edges(edit rng)
     sizes = edges.map(_ => 1 + rng.below(4))
-    var array = model.numbered(edges), view = parse("").resolve(shape_of(edges))
-    for _ in 0..3 {
-      words = random_words(edit rng, array.edges.size)
-      array = model.select(array, words) else continue
-      view = view.select(parse(model.notation(words)))
+    for Turn { array, view, .. } in random_chain(edit rng, edges, draws: 3) {
       values =
         read_column_major(view, sizes, chunk => model.column_major_chunk(edges, sizes, chunk))
       expect values == array.elements

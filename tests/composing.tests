@@ -1,7 +1,6 @@
 import array_slice { Count, Shape, Span, View, compose, parse }
 import random
-import ./helpers { agrees, random_edges, random_words, shape_of }
-import ./model
+import ./helpers { Turn, agrees, random_chain, random_edges, shape_of }
 
 fn in_turn(shape: Shape, texts: [Str]) -> View {
   var view = parse("...").resolve(shape)
@@ -13,19 +12,10 @@ test "a chain of selections picks what the model picks in turn" {
   var rng = random.new(2), picked = 0
   for _ in 0..8_000 {
     edges = random_edges(edit rng)
-    var array = model.numbered(edges), view = in_turn(shape_of(edges), [])
-    for turn in 0..4 {
-      words = random_words(edit rng, array.edges.size)
-      expected = model.select(array, words)
-      view = view.select(parse(model.notation(words))) catch _ {
-        expect expected is none
-        continue
-      }
-
-      array = expected else panic("the model refuses {model.notation(words)}")
+    for Turn { draw, array, view, .. } in random_chain(edit rng, edges, draws: 4) {
       expect agrees(view, array) and view.source() == shape_of(edges)
       expect parse("{view.selection()}").resolve(shape_of(edges)) == view
-      if turn > 0 and array.elements.size > 1 { picked += 1 }
+      if draw > 0 and array.elements.size > 1 { picked += 1 }
     }
   }
 

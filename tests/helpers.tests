@@ -33,6 +33,40 @@ fn random_bound(edit rng: Rng) -> Int? {
   if rng.below(4) == 0 { rng.below(13) - 6 } else { none }
 }
 
+// One selection of a chain, with what the model and the package have picked after it.
+pub data Turn {
+  // How many were drawn before it, including any that were refused.
+  draw: Int,
+
+  words: List<Word>,
+
+  // The same selection, with no names or dots.
+  by_position: List<Word>,
+
+  array: Array,
+  view: View,
+}
+
+// Draws selections, and applies each to the result of the one before, in both the model and the
+// package. They have to refuse the same ones, which are left out of the chain.
+pub fn random_chain(edit rng: Rng, edges: [Edge], draws: Int) -> List<Turn> {
+  var array = model.numbered(edges), view = parse("").resolve(shape_of(edges)), turns = List<Turn>()
+  for draw in 0..draws {
+    words = random_words(edit rng, array.edges.size)
+    expected = model.select(array, words)
+    view = view.select(parse(model.notation(words))) catch _ {
+      expect expected is none
+      continue
+    }
+
+    by_position = model.in_axis_order(array.edges, words) else panic("the model can't match these")
+    array = expected else panic("the model refuses {model.notation(words)}")
+    turns.push(Turn { draw, words, by_position, array, view })
+  }
+
+  turns
+}
+
 pub fn shape_of(edges: [Edge]) -> Shape {
   Shape { dimensions: edges.map(edge => Dimension { size: edge.size, name: edge.name?.name }) }
 }

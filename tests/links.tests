@@ -2,7 +2,7 @@
 
 import array_slice { Dimension, Shape, Span, View, compose, parse }
 import random
-import ./helpers { agrees, outcome, random_edges, random_words, shape_of }
+import ./helpers { Turn, agrees, outcome, random_chain, random_edges, shape_of }
 import ./model
 
 fn grid(times: Size = 12) -> Shape { Shape.named([("time", times), ("lat", 180), ("lon", 360)]) }
@@ -95,11 +95,7 @@ test "a link to any chain of selections picks the same positions from a larger a
       dimension.size += [0, 1, 2, 7, Int.max_value() - dimension.size][rng.below(5)]
     }
 
-    var array = model.numbered(edges), view = parse("").resolve(shape_of(edges))
-    for _ in 0..3 {
-      words = random_words(edit rng, array.edges.size)
-      array = model.select(array, words) else continue
-      view = view.select(parse(model.notation(words)))
+    for Turn { array, view, .. } in random_chain(edit rng, edges, draws: 3) {
       expect agrees(view, array)
 
       // The model doesn't know where an inserted axis stands among dropped ones.

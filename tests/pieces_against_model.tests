@@ -3,7 +3,7 @@
 
 import array_slice { Dimension, Piece, Role, Shape, View, parse }
 import random
-import ./helpers { random_edges, random_words, shape_of }
+import ./helpers { Turn, random_chain, random_edges, shape_of }
 import ./model { Array, Edge, Holding, Word }
 
 fn offsets(view: View) -> List<Int> {
@@ -67,11 +67,7 @@ test "a chain of selections is split as the model splits it" {
   for _ in 0..4_000 {
     edges = random_edges(edit rng)
     chunk_sizes = edges.map(_ => 1 + rng.below(5))
-    var array = model.numbered(edges), view = parse("").resolve(shape_of(edges))
-    for _ in 0..3 {
-      words = random_words(edit rng, array.edges.size)
-      array = model.select(array, words) else continue
-      view = view.select(parse(model.notation(words)))
+    for Turn { array, view, .. } in random_chain(edit rng, edges, draws: 3) {
       if check(view, array, edges, chunk_sizes) > 2 { several += 1 }
     }
   }

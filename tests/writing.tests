@@ -2,7 +2,7 @@
 
 import array_slice { Dimension, Shape, compose, parse }
 import random
-import ./helpers { random_edges, random_words, shape_of }
+import ./helpers { Turn, random_chain, random_edges, shape_of }
 import ./model
 
 fn grid() -> Shape { Shape.named([("time", 12), ("lat", 180), ("lon", 360)]) }
@@ -91,12 +91,9 @@ test "a chain of selections is written as the model names the same chain with no
     edges = random_edges(edit rng)
     shape = shape_of(edges)
     is_shared = edges.any(a => a.name is not none and edges.count(b => b.name == a.name) > 1)
-    var array = model.numbered(edges), so_far = parse("")
+    var so_far = parse("")
     var nameless = so_far.resolve(Shape(shape.sizes()))
-    for _ in 0..3 {
-      words = random_words(edit rng, array.edges.size)
-      by_position = model.in_axis_order(array.edges, words) else continue
-      array = model.select(array, words) else continue
+    for Turn { words, by_position, .. } in random_chain(edit rng, edges, draws: 3) {
       nameless = nameless.select(parse(model.notation(by_position)))
       so_far = compose(so_far, parse(model.notation(words)), shape)
       expect "{so_far}" == model.with_names("{nameless.selection()}", edges)
