@@ -1,6 +1,6 @@
-import array_slice { Count, Shape, Span, View, compose, parse }
+import array_slice { Shape, Span, View, parse }
 import random
-import ./helpers { Turn, agrees, random_chain, random_edges, shape_of }
+import ./helpers { Turn, agrees, composed, random_chain, random_edges, shape_of }
 
 fn in_turn(shape: Shape, texts: [Str]) -> View {
   var view = parse("...").resolve(shape)
@@ -55,21 +55,17 @@ test "huge steps don't overflow" {
   expect in_turn(Shape([most]), ["::{1 << 31}", "::{1 << 31}"]).spans() == [Span(0, 1 << 62, 2)]
 }
 
-fn composed(first: Str, second: Str, sizes: [Count]) -> Text {
-  "{compose(parse(first), parse(second), Shape(sizes))}"
-}
-
 test "two selections become one that can be written down" {
-  expect composed("1:-1, ..., ::2", "0, 5:, ::-1", [12, 18, 36]) == "1, 5:, 34::-2"
-  expect composed("::-1", "2:5", [10]) == "7:4:-1"
-  expect composed("::-1", "::-1", [10]) == ":"
-  expect composed("3:", "9:", [10]) == "0:0"
-  expect composed("newaxis", "1:, -1", [10]) == "emptyaxis, 9"
-  expect composed("newaxis", "0", []) == "..."
-  expect composed("10", "...", [10]) fails :outside(_)
+  expect composed("1:-1, ..., ::2", "0, 5:, ::-1", Shape([12, 18, 36])) == "1, 5:, 34::-2"
+  expect composed("::-1", "2:5", Shape([10])) == "7:4:-1"
+  expect composed("::-1", "::-1", Shape([10])) == ":"
+  expect composed("3:", "9:", Shape([10])) == "0:0"
+  expect composed("newaxis", "1:, -1", Shape([10])) == "emptyaxis, 9"
+  expect composed("newaxis", "0", Shape([])) == "..."
+  expect composed("10", "...", Shape([10])) fails :outside(_)
 }
 
 test "an error in the second selection counts axes in the first one's result" {
-  shown = composed("0", ":, 6", [4, 5, 6]) catch error { "{error}" }
+  shown = composed("0", ":, 6", Shape([4, 5, 6])) catch error { "{error}" }
   expect shown == "index 6 is outside axis 1, whose size is 6"
 }

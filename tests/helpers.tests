@@ -1,8 +1,12 @@
 // What the tests share: inputs for the model and the package, and ways to compare their answers.
 
-import array_slice { Dimension, Shape, Span, View, parse }
+import array_slice { Dimension, Shape, Span, View, compose, parse }
 import random { Rng }
 import ./model { Array, Choice, Edge, Name, Word }
+
+pub fn grid(times: Size = 12) -> Shape {
+  Shape.named([("time", times), ("lat", 180), ("lon", 360)])
+}
 
 // Generated lists of words are nearly always errors or empty, so these are drawn from a seed, and
 // lean toward selections that pick something.
@@ -76,6 +80,16 @@ pub fn outcome(text: Str, shape: Shape) -> Text {
   view = parse(text).resolve(shape) catch error { return "{error}" }
   "{view.shape()}"
 }
+
+// The text of a composed selection, which has to be the one that the view of the two in turn gives.
+pub fn composed(first: Str, second: Str, shape: Shape) -> Text {
+  both = compose(parse(first), parse(second), shape)
+  expect both == parse(first).resolve(shape).select(parse(second)).selection()
+  "{both}"
+}
+
+// Each run's start and length.
+pub fn runs_of(view: View) -> List<(Int, Int)> { view.runs().map(run => (run.start, run.length)) }
 
 // Whether a view has the model's shape, and its spans have the model's positions and lead to the
 // model's elements.

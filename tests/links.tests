@@ -1,11 +1,9 @@
 // The selection that goes in a link, which has to outlive the array's growth.
 
-import array_slice { Dimension, Shape, Span, View, compose, parse }
+import array_slice { Dimension, Shape, Span, View, parse }
 import random
-import ./helpers { Turn, agrees, outcome, random_chain, random_edges, shape_of }
+import ./helpers { Turn, agrees, composed, grid, outcome, random_chain, random_edges, shape_of }
 import ./model
-
-fn grid(times: Size = 12) -> Shape { Shape.named([("time", times), ("lat", 180), ("lon", 360)]) }
 
 // What a viewer puts in a link.
 fn link(view: View) -> Text { "{view.pinned_selection()}" }
@@ -19,7 +17,7 @@ fn pinned(text: Str, shape: Shape) -> Text {
 test "a link picks the times that the user saw, once there are more" {
   seen = parse("time=6:12").resolve(grid()).select(parse("lat=-1"))
   expect link(seen) == "time=6:12, lat=179, lon=0:360"
-  expect "{compose(parse("time=6:12"), parse("lat=-1"), grid())}" == "time=6:, lat=179"
+  expect composed("time=6:12", "lat=-1", grid()) == "time=6:, lat=179"
 
   later = parse(link(seen)).resolve(grid(times: 24))
   expect "{later.shape()}" == "(time=6, lon=360)"

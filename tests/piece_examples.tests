@@ -1,9 +1,8 @@
 // Pieces and chunk errors that were worked out by hand. pieces_against_model.tests tries many more
 // selections and chunk sizes.
 
-import array_slice {
-  Dimension, Piece, Pieces, Shape, SizeBelowOne, Span, View, WrongSizeCount, parse,
-}
+import array_slice { Dimension, Piece, Pieces, Shape, SizeBelowOne, Span, WrongSizeCount, parse }
+import ./helpers { runs_of }
 
 const most = Int.max_value()
 
@@ -11,8 +10,7 @@ fn split(text: Str, shape: Shape, chunk_sizes: [Int]) -> Pieces {
   parse(text).resolve(shape).pieces(chunk_sizes)
 }
 
-// What a user would be shown: the total, or the error.
-fn outcome(text: Str, shape: Shape, chunk_sizes: [Int]) -> Text {
+fn total_or_error(text: Str, shape: Shape, chunk_sizes: [Int]) -> Text {
   "{split(text, shape, chunk_sizes).total} pieces" catch error { "{error}" }
 }
 
@@ -23,8 +21,6 @@ fn described(piece: Piece) -> Text {
   puts = piece.in_result.spans().map(span_text).join(" ")
   "{piece.chunk} takes {takes}, puts {puts}{if piece.is_whole { ", whole" } else { "" }}"
 }
-
-fn runs_of(view: View) -> List<(Int, Int)> { view.runs().map(run => (run.start, run.length)) }
 
 test "a stepped range is split where the chunks meet" {
   pieces = split("1:9:3", Shape([10]), [4])
@@ -117,9 +113,10 @@ test "an array with no axes is one chunk" {
 test "the number of sizes is checked first, even for an empty result" {
   grid = Shape.named([("time", 4), ("lat", 5)])
   expect split("0:0", grid, [0]) fails :wrong_size_count(WrongSizeCount { sizes: 1, axes: 2 })
-  expect outcome("0:0", grid, [0]) == "the array has 2 axes, but the chunks have 1"
-  expect outcome("newaxis", Shape([4]), [1, 1]) == "the array has 1 axis, but the chunks have 2"
-  expect outcome("", Shape([]), [1]) == "the array has 0 axes, but the chunks have 1"
+  expect total_or_error("0:0", grid, [0]) == "the array has 2 axes, but the chunks have 1"
+  expect total_or_error("newaxis", Shape([4]), [1, 1])
+    == "the array has 1 axis, but the chunks have 2"
+  expect total_or_error("", Shape([]), [1]) == "the array has 0 axes, but the chunks have 1"
 }
 
 test "the first size below 1 is refused, even for an empty result" {
@@ -130,12 +127,13 @@ test "the first size below 1 is refused, even for an empty result" {
     dimension: Dimension { size: 5, name: "lat" },
   })
 
-  expect outcome("0:0", grid, [2, 0]) == `the chunk size of axis "lat" is 0, but must be at least 1`
-  expect outcome("newaxis", Shape([4, 5]), [-1, 0])
+  expect total_or_error("0:0", grid, [2, 0])
+    == `the chunk size of axis "lat" is 0, but must be at least 1`
+  expect total_or_error("newaxis", Shape([4, 5]), [-1, 0])
     == "the chunk size of axis 0 is -1, but must be at least 1"
-  expect outcome("0", Shape([most, most, most]), [1, 1, -most - 1])
+  expect total_or_error("0", Shape([most, most, most]), [1, 1, -most - 1])
     == "the chunk size of axis 2 is -9223372036854775808, but must be at least 1"
-  expect outcome("", Shape.named([(`a"b`, 4)]), [0])
+  expect total_or_error("", Shape.named([(`a"b`, 4)]), [0])
     == `the chunk size of axis "a""b" is 0, but must be at least 1`
 }
 
@@ -161,7 +159,7 @@ test "there can be as many pieces as an Int can count" {
   expect pieces.first().map(described) == "[0, 0] takes (0, 1, 1) (0, 1, 1), puts (0, 1, 1), whole"
   expect split("", Shape([7, 7, most / 49]), [1, 1, 1]).total == most
   expect split("0:2", huge, [1, 1]) fails :too_many_chunks
-  expect outcome("0:2", huge, [1, 1])
+  expect total_or_error("0:2", huge, [1, 1])
     == "the selection touches more than 9223372036854775807 chunks"
 }
 

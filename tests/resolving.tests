@@ -1,4 +1,4 @@
-import array_slice { Dimension, Shape, View, parse }
+import array_slice { Dimension, Shape, parse }
 import random
 import ./helpers { agrees, outcome, random_edges, random_words, shape_of }
 import ./model { Edge, Word }
@@ -40,7 +40,7 @@ test "random selections agree with the model" {
 }
 
 test "names and positions can be mixed" {
-  grid = Shape.named([("time", 12), ("lat", 180), ("lon", 360)])
+  grid = helpers.grid()
   expect outcome("1:-1, ..., ::2", grid) == "(time=10, lat=180, lon=180)"
   expect outcome("lon=:10, time=0", grid) == "(lat=180, lon=10)"
   expect outcome("time=0, ..., ::2", grid) == "(lat=180, lon=180)"

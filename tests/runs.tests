@@ -1,10 +1,10 @@
 import array_slice { Count, Run, Shape, TooLarge, parse }
 import random
-import ./helpers { random_edges, random_words, shape_of }
+import ./helpers { random_edges, random_words, runs_of, shape_of }
 import ./model
 
-fn runs_of(text: Str, sizes: [Count]) -> List<(Int, Int)> {
-  parse(text).resolve(Shape(sizes)).runs().map(run => (run.start, run.length))
+fn resolved_runs(text: Str, sizes: [Count]) -> List<(Int, Int)> {
+  runs_of(parse(text).resolve(Shape(sizes)))
 }
 
 // Groups offsets into the longest runs that they make.
@@ -42,18 +42,18 @@ test "the runs are the model's elements, in its order or in storage's" {
 }
 
 test "whole rows make one run" {
-  expect runs_of("1:3", [4, 5, 6]) == [(30, 60)]
-  expect runs_of("::2, newaxis", [4, 5, 6]) == [(0, 30), (60, 30)]
-  expect runs_of(":2, 1:3", [4, 5, 6]) == [(6, 12), (36, 12)]
+  expect resolved_runs("1:3", [4, 5, 6]) == [(30, 60)]
+  expect resolved_runs("::2, newaxis", [4, 5, 6]) == [(0, 30), (60, 30)]
+  expect resolved_runs(":2, 1:3", [4, 5, 6]) == [(6, 12), (36, 12)]
 }
 
 test "a run carries on from the end of one row to the start of the next" {
-  expect runs_of(":, ::2", [2, 3]) == [(0, 1), (2, 2), (5, 1)]
+  expect resolved_runs(":, ::2", [2, 3]) == [(0, 1), (2, 2), (5, 1)]
 }
 
 test "a backward range is read backward" {
-  expect runs_of("::-1", [3]) == [(2, 1), (1, 1), (0, 1)]
-  expect runs_of("::-1", [2, 3]) == [(3, 3), (0, 3)]
+  expect resolved_runs("::-1", [3]) == [(2, 1), (1, 1), (0, 1)]
+  expect resolved_runs("::-1", [2, 3]) == [(3, 3), (0, 3)]
 }
 
 test "a backward range can be read forward in one run" {
@@ -64,21 +64,21 @@ test "a backward range can be read forward in one run" {
 test "a backward step of any size is turned around" {
   step = each(2, 101, 1 << 32, Int.max_value() - 1)
   view = parse("::-{step}").resolve(Shape([step + 1]))
-  expect view.forward().runs().map(run => (run.start, run.length)) == [(0, 1), (step, 1)]
+  expect runs_of(view.forward()) == [(0, 1), (step, 1)]
 }
 
 test "a single element has one run, and an empty result has none" {
-  expect runs_of(each("", "newaxis"), []) == [(0, 1)]
-  expect runs_of(each("2:2", "emptyaxis", ":, 9:"), [4, 5]) == []
+  expect resolved_runs(each("", "newaxis"), []) == [(0, 1)]
+  expect resolved_runs(each("2:2", "emptyaxis", ":, 9:"), [4, 5]) == []
 }
 
 test "an array can have as many elements as an Int can count" {
   most = Int.max_value()
-  expect runs_of("", [7, 7, most / 49]) == [(0, most)]
-  expect runs_of("::-6, -1, -1", [7, 7, most / 49]) == [(most - 1, 1), (most / 7 - 1, 1)]
-  expect runs_of("0, 0", [1 << 32, 1 << 31]) fails TooLarge {}
-  expect runs_of("", [most, most, 0]) == []
-  expect runs_of("0:0", [most, most]) == []
+  expect resolved_runs("", [7, 7, most / 49]) == [(0, most)]
+  expect resolved_runs("::-6, -1, -1", [7, 7, most / 49]) == [(most - 1, 1), (most / 7 - 1, 1)]
+  expect resolved_runs("0, 0", [1 << 32, 1 << 31]) fails TooLarge {}
+  expect resolved_runs("", [most, most, 0]) == []
+  expect resolved_runs("0:0", [most, most]) == []
 }
 
 test "runs are worked out one at a time" {

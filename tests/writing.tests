@@ -2,21 +2,13 @@
 
 import array_slice { Dimension, Shape, compose, parse }
 import random
-import ./helpers { Turn, random_chain, random_edges, shape_of }
+import ./helpers { Turn, composed, grid, random_chain, random_edges, shape_of }
 import ./model
-
-fn grid() -> Shape { Shape.named([("time", 12), ("lat", 180), ("lon", 360)]) }
 
 fn written(text: Str, shape: Shape) -> Text {
   view = parse(text).resolve(shape)
   expect parse("{view.selection()}").resolve(shape) == view
   "{view.selection()}"
-}
-
-fn composed(first: Str, second: Str, shape: Shape) -> Text {
-  both = compose(parse(first), parse(second), shape)
-  expect both == parse(first).resolve(shape).select(parse(second)).selection()
-  "{both}"
 }
 
 test "a composed selection picks by name" {
