@@ -88,8 +88,20 @@ pub fn composed(first: Str, second: Str, shape: Shape) -> Text {
   "{both}"
 }
 
-// Each run's start and length.
-pub fn runs_of(view: View) -> List<(Int, Int)> { view.runs().map(run => (run.start, run.length)) }
+// More than any test expects from `runs_of`, so a run too many still shows.
+const runs_listed = 10
+
+// The start and length of each of a view's first runs. It doesn't list them all, since a small
+// change to a selection from a huge array can give it billions.
+pub fn runs_of(view: View) -> List<(Int, Int)> {
+  var listed = List<(Int, Int)>()
+  for run in view.runs() {
+    listed.push((run.start, run.length))
+    if listed.size == runs_listed { break }
+  }
+
+  listed
+}
 
 // Whether a view has the model's shape, and its spans have the model's positions and lead to the
 // model's elements.
