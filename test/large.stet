@@ -2,96 +2,127 @@
 
 import array_slice { Count, Dimension, Shape, View, compose, parse }
 
-fn check(what: Str, view: View, run_count: Int, element_count: Int) {
+// Does some work, and prints how long that amount of it took.
+fn timed<T: Owned, E>(what: Str, amount: Int, unit: Str, work: fn() -> T fails E) -> T fails E {
   started = Clock.monotonic()
-  var runs = 0, elements = 0
-  for run in view.runs() {
-    runs += 1
-    elements += run.length
-  }
+  outcome = work()
+  Console.print("{what}: {amount.with_commas()} {unit} in {Clock.monotonic() - started}")
+  outcome
+}
 
-  Console.print("{what}: {runs.with_commas()} runs in {Clock.monotonic() - started}")
-  if (runs, elements) != (run_count, element_count) { panic("{what}: read {elements} elements") }
+fn check_runs(what: Str, view: View, run_count: Int, element_count: Int) {
+  var runs = 0, elements = 0
+  timed(what, run_count, "runs", () => {
+    for run in view.runs() {
+      runs += 1
+      elements += run.length
+    }
+  })
+
+  if (runs, elements) != (run_count, element_count) {
+    panic("{what}: read {elements} elements in {runs} runs")
+  }
 }
 
 fn check_pieces(what: Str, view: View, chunk_sizes: [Int], piece_count: Int, whole_count: Int) {
-  started = Clock.monotonic()
   var pieces = 0, whole = 0
-  for piece in view.pieces(chunk_sizes) {
-    pieces += 1
-    if piece.is_whole { whole += 1 }
+  timed(what, piece_count, "pieces", () => {
+    for piece in view.pieces(chunk_sizes) {
+      pieces += 1
+      if piece.is_whole { whole += 1 }
+    }
+  })
+
+  if (pieces, whole) != (piece_count, whole_count) {
+    panic("{what}: {whole} of {pieces} pieces were whole")
   }
 
-  Console.print("{what}: {pieces.with_commas()} pieces in {Clock.monotonic() - started}")
-  if (pieces, whole) != (piece_count, whole_count) { panic("{what}: {whole} were whole") }
   if view.pieces(chunk_sizes).total != pieces { panic("{what}: the total is wrong") }
 }
 
 // Copies a name from a shape's text into a selection, which has to find that axis.
 fn check_name(what: Str, name: Str) {
-  started = Clock.monotonic()
-  shape = Shape.named([(name, 3)])
-  shown = "{shape}"
-  view = parse("{shown.trim_prefix("(").trim_suffix("=3)")}=1:").resolve(shape)
-  Console.print("{what}: {name.size.with_commas()} bytes in {Clock.monotonic() - started}")
+  view = timed(what, name.size, "bytes", () => {
+    shape = Shape.named([(name, 3)])
+    shown = "{shape}"
+    parse("{shown.trim_prefix("(").trim_suffix("=3)")}=1:").resolve(shape)
+  })
+
   if view.shape() != Shape.named([(name, 2)]) { panic("{what}: picked from another axis") }
+}
+
+fn shape_of(names: [Text], size: Count) -> Shape {
+  Shape { dimensions: names.map(name => Dimension { size, name }) }
 }
 
 // Composes a pick from every axis, which has to be written with all of their names, and read back.
 fn check_written(what: Str, names: [Text]) {
-  started = Clock.monotonic()
-  shape = Shape { dimensions: names.map(name => Dimension { size: 3, name }) }
-  both = compose(parse("1:, ".repeat(names.size)), parse("-1, ".repeat(names.size)), shape)
-  text = "{both}"
-  view = parse(text).resolve(shape)
-  Console.print("{what}: {text.size.with_commas()} bytes in {Clock.monotonic() - started}")
-  if text != names.map(name => "{name}=2").join(", ") { panic("{what}: the text is wrong") }
+  shape = shape_of(names, 3)
+  expected = names.map(name => "{name}=2").join(", ")
+  (text, view) = timed(what, expected.size, "bytes", () => {
+    both = "{compose(parse("1:, ".repeat(names.size)), parse("-1, ".repeat(names.size)), shape)}"
+    read_back = parse(both).resolve(shape)
+    (both, read_back)
+  })
+
+  if text != expected { panic("{what}: the text is wrong") }
   if view != parse("2, ".repeat(names.size)).resolve(shape) { panic("{what}: the view is wrong") }
 }
 
 // Pins a pick from every axis, and follows the link once they've all grown.
 fn check_pinned(what: Str, names: [Text], is_by_name: Bool) {
-  started = Clock.monotonic()
-  shape = Shape { dimensions: names.map(name => Dimension { size: 3, name }) }
-  grown = Shape { dimensions: names.map(name => Dimension { size: Int.max_value(), name }) }
-  view = parse("1:, ".repeat(names.size)).resolve(shape)
-  link = "{view.pinned_selection()}"
-  later = parse(link).resolve(grown)
-  Console.print("{what}: {link.size.with_commas()} bytes in {Clock.monotonic() - started}")
-  terms = names.map(name => if is_by_name { "{name}=1:3" } else { "1:3" })
-  if link != terms.join(", ") { panic("{what}: the text is wrong") }
+  view = parse("1:, ".repeat(names.size)).resolve(shape_of(names, 3))
+  grown = shape_of(names, Int.max_value())
+  expected = names.map(name => if is_by_name { "{name}=1:3" } else { "1:3" }).join(", ")
+  (text, later) = timed(what, expected.size, "bytes", () => {
+    link = "{view.pinned_selection()}"
+    followed = parse(link).resolve(grown)
+    (link, followed)
+  })
+
+  if text != expected { panic("{what}: the text is wrong") }
   if later.spans() != view.spans() { panic("{what}: the link picks other data") }
 }
 
 // Makes a shape from a header's names and sizes, and then from its sizes with a bad one at the end.
 fn check_header(what: Str, names: [Text]) {
-  started = Clock.monotonic()
-  shape = Shape.from_named_sizes(names.map(name => (name, Int.max_value())))
-  if shape != Shape.named(names.map(name => (name, Int.max_value()))) {
-    panic("{what}: the shape is wrong")
-  }
+  timed(what, names.size, "sizes", () => {
+    shape = Shape.from_named_sizes(names.map(name => (name, Int.max_value())))
+    if shape != Shape.named(names.map(name => (name, Int.max_value()))) {
+      panic("{what}: the shape is wrong")
+    }
 
-  _ = Shape.from_sizes(List.filled(names.size, Int.max_value()) + [-1]) catch error {
-    Console.print("{what}: {names.size.with_commas()} sizes in {Clock.monotonic() - started}")
-    if error.axis != names.size { panic("{what}: blamed axis {error.axis}") }
-    return
-  }
+    _ = Shape.from_sizes(List.filled(names.size, Int.max_value()) + [-1]) catch error {
+      if error.axis != names.size { panic("{what}: blamed axis {error.axis}") }
+      return
+    }
 
-  panic("{what}: a negative size was accepted")
+    panic("{what}: a negative size was accepted")
+  })
 }
 
 fn main() {
   cube = Shape([1000, 1000, 100])
-  check("every other element", parse("..., ::2").resolve(cube), 50_000_000, 50_000_000)
-  check("short rows", parse("..., 1:3").resolve(Shape([4000, 5000, 4])), 20_000_000, 40_000_000)
+  check_runs("every other element", parse("..., ::2").resolve(cube), 50_000_000, 50_000_000)
+  check_runs(
+    "short rows",
+    parse("..., 1:3").resolve(Shape([4000, 5000, 4])),
+    20_000_000,
+    40_000_000,
+  )
 
   // A long selection is parsed and composed in linear time, and doesn't slow each run down.
   long = parse(":, {"newaxis, ".repeat(1_000_000)}::-1")
-  check("a million new axes", compose(long, parse("::2"), cube).resolve(cube), 500_000, 50_000_000)
+  check_runs(
+    "a million new axes",
+    compose(long, parse("::2"), cube).resolve(cube),
+    500_000,
+    50_000_000,
+  )
 
   // The blocks come in the order 1, 0, 3, 2 and so on, so each is a run of its own.
   deep = Shape(List<Count>.filled(62, 2))
-  check("62 axes", parse("..., ::-1{", :".repeat(41)}").resolve(deep), 1 << 21, 1 << 62)
+  check_runs("62 axes", parse("..., ::-1{", :".repeat(41)}").resolve(deep), 1 << 21, 1 << 62)
 
   // The first and last chunks of the first axis each lose a position.
   trimmed = parse("1:-1, ::-1").resolve(cube)
