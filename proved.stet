@@ -5,7 +5,8 @@
 // name picks without using the definition of matching, and what the pieces copy without using the
 // way that they're worked out.
 
-part src/lemmas/proved, src/lemmas/copying, src/lemmas/chunks
+part src/lemmas/runs_cover_the_view, src/lemmas/pieces_fill_the_result
+part src/lemmas/piece_order, src/lemmas/whole_pieces
 
 import ./src/axis { Axis, all_after, all_before, are_forward_of, is_forward_of }
 import ./src/chunked_axis {
@@ -55,6 +56,11 @@ pub proof fn name_picks_its_axis(selection: Selection, shape: Shape, k: Int) {
       prove picks_in(terms[..place]) == at
     }
   }
+}
+
+proof fn pick_is_found(named: [NamedPick], k: Int) {
+  require 0 <= k < named.size, every j in k + 1..named.size { named[j].name != named[k].name }
+  claim pick_named(named, named[k].name) == named[k].pick
 }
 
 // A link picks what the user saw from an array that has grown: the same positions of each axis, in

@@ -2,7 +2,7 @@
 
 must not panic
 
-part lemmas/pieces
+part lemmas/piece_total
 
 import ./axis { Axis, all_before }
 import ./chunked_axis { AxisPiece, ChunkedAxis, chunks_entered }
@@ -76,7 +76,7 @@ internal fn Pieces.new(view: View, chunk_sizes: [Int]) -> Pieces fails ChunkErro
   }
 
   check_sizes(view.source().dimensions, chunk_sizes)
-  proof is_empty_if_an_axis_is(view.axes, chunk_sizes)
+  proof empty_axis_touches_no_chunks(view.axes, chunk_sizes)
   if view.axes.any(axis => axis.span.count == 0) { return Pieces { axes: [], total: 0, done: 0 } }
 
   axes = with_chunk_sizes(view.axes, chunk_sizes)
@@ -85,7 +85,7 @@ internal fn Pieces.new(view: View, chunk_sizes: [Int]) -> Pieces fails ChunkErro
   for at, axis in axes {
     invariant total == piece_total(axes[..at])
 
-    proof one_more_axis(axes, at)
+    proof total_with_next_axis(axes, at)
     total = total.checked_mul(axis.piece_count()) else fail :too_many_chunks
   }
 

@@ -60,7 +60,7 @@ internal fn Runs.new(axes: [Axis]) -> Runs fails TooLarge {
       and every n in 0..picked_count(axes) { result.offset_at(n) == offset_of(axes, n) }
   }
 
-  proof is_empty_if_an_axis_is(axes)
+  proof empty_axis_picks_nothing(axes)
   if axes.any(axis => axis.span.count == 0) {
     return Runs { axes: [], element_count: 0, done: 0, column: 0, offset: 0 }
   }
@@ -69,7 +69,7 @@ internal fn Runs.new(axes: [Axis]) -> Runs fails TooLarge {
   for at, axis in axes {
     invariant stored == stored_count(axes[..at]) and element_count == picked_count(axes[..at])
 
-    proof one_more_axis(axes, at)
+    proof counts_with_next_axis(axes, at)
     stored = stored.checked_mul(axis.source.size) else fail TooLarge {}
     element_count *= axis.span.count
   }
@@ -90,7 +90,7 @@ fn join_whole_axes(axes: [Axis]) -> List<Axis> {
     // Joining changes how the axes so far are described, and not what they pick.
     invariant picks_the_same(joined + [last], axes[..at])
 
-    proof one_more_axis(axes, at)
+    proof counts_with_next_axis(axes, at)
     proof same_with_axis(joined + [last], axes[..at], axis)
     proof last_two_fit(joined, last, axis)
     if last.joined_with(axis) is some(both) {

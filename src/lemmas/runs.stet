@@ -10,7 +10,7 @@ spec fn picks_the_same(a: [Axis], b: [Axis]) -> Bool {
     and every n in 0..picked_count(a) { offset_of(a, n) == offset_of(b, n) }
 }
 
-proof fn is_empty_if_an_axis_is(axes: [Axis]) {
+proof fn empty_axis_picks_nothing(axes: [Axis]) {
   claim (picked_count(axes) == 0) == axes.any(axis => axis.span.count == 0)
 }
 
@@ -36,7 +36,7 @@ proof fn prefix_is_smaller(axes: [Axis], at: Int) {
   }
 }
 
-proof fn one_more_axis(axes: [Axis], at: Int) {
+proof fn counts_with_next_axis(axes: [Axis], at: Int) {
   require 0 <= at < axes.size, picked_count(axes) > 0
   claim axes[..at + 1] == axes[..at] + [axes[at]]
   claim stored_count(axes[..at + 1]) == stored_count(axes[..at]) * axes[at].source.size

@@ -1,4 +1,5 @@
-// The reasons behind proved.stet's claims on what the pieces copy.
+// The reasons behind all_pieces's claims that the pieces have their shapes, copy the right elements
+// and fill each place once.
 
 part of proved
 

@@ -1,4 +1,5 @@
-// The reasons behind the claims in proved.stet.
+// The reasons behind the claims on offsets_read and forward_runs: that runs cover each selected
+// element once, and that a forward view's are in storage order.
 
 part of proved
 
@@ -66,11 +67,6 @@ proof fn selected_is_picked(axes: [Axis], offset: Int) {
       if last.span.at(i) == offset % size { column == i }
     }
   }
-}
-
-proof fn pick_is_found(named: [NamedPick], k: Int) {
-  require 0 <= k < named.size, every j in k + 1..named.size { named[j].name != named[k].name }
-  claim pick_named(named, named[k].name) == named[k].pick
 }
 
 proof fn one_more_run(runs: [Run], offsets: [Int], run: Run) {
