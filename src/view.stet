@@ -16,7 +16,7 @@ import ./selection { Selection, Term }
 import ./shape { Dimension, Shape, is_grown_from }
 import ./span { Range, Span }
 import ./writing {
-  is_written, picks_match_dimensions, resolves_back, terms_for, write_selection,
+  is_written, picks_meet_their_axes, resolves_back, terms_for, write_selection,
   written_spells_the_terms,
 }
 

@@ -32,14 +32,7 @@ proof fn pinned_terms_resolve(axes: [Axis], terms: [Term], grown: [Dimension]) {
     if are_resolved(later, terms, grown) { are_alike(later, axes) }
   }
 
-  resolves_back(axes, terms)
-  prove every k in 0..axes.size {
-    if axes[k].role is not :inserted {
-      all_before(axes).get(picks_in(terms[..k])) == axes[k].source
-    }
-  } by {
-    picks_match_dimensions(axes[..k], terms[..k])
-  }
+  picks_meet_their_axes(axes, terms)
 }
 
 proof fn alike_axes_pick_the_same(later: [Axis], axes: [Axis]) {

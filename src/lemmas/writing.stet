@@ -31,14 +31,7 @@ pub proof fn resolves_back(axes: [Axis], terms: [Term]) {
     if are_resolved(other, terms, all_before(axes)) { other == axes }
   }
 
-  picks_match_dimensions(axes, terms)
-  prove every k in 0..axes.size {
-    if axes[k].role is not :inserted {
-      all_before(axes).get(picks_in(terms[..k])) == axes[k].source
-    }
-  } by {
-    picks_match_dimensions(axes[..k], terms[..k])
-  }
+  picks_meet_their_axes(axes, terms)
 }
 
 spec fn named_picks(axes: [Axis], form: Form) -> [NamedPick] {
@@ -79,11 +72,27 @@ proof fn names_find_their_axes(axes: [Axis], form: Form, dimensions: [Dimension]
   if n > 0 { names_find_their_axes(axes, form, dimensions, n - 1) }
 }
 
-pub spec fn is_term_for(term: Term, axis: Axis) -> Bool {
+spec fn is_term_for(term: Term, axis: Axis) -> Bool {
   is_resolved(axis, term, axis.source) and not is_outside(term, axis.source)
 }
 
-pub proof fn picks_match_dimensions(axes: [Axis], terms: [Term]) {
+// Resolving gives each pick the next dimension, which is that of the axis that it was written for.
+pub proof fn picks_meet_their_axes(axes: [Axis], terms: [Term]) {
+  require terms.size == axes.size,
+    every k in 0..axes.size { (terms[k] is :pick(_)) == (axes[k].role is not :inserted) }
+  claim picks_in(terms) == all_before(axes).size
+  claim every k in 0..axes.size {
+    if axes[k].role is not :inserted {
+      all_before(axes).get(picks_in(terms[..k])) == axes[k].source
+    }
+  } by {
+    picks_match_dimensions(axes[..k], terms[..k])
+  }
+
+  picks_match_dimensions(axes, terms)
+}
+
+proof fn picks_match_dimensions(axes: [Axis], terms: [Term]) {
   require terms.size == axes.size,
     every k in 0..axes.size { (terms[k] is :pick(_)) == (axes[k].role is not :inserted) }
   claim picks_in(terms) == all_before(axes).size
