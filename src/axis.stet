@@ -57,8 +57,7 @@ internal fn Axis.forward(self) -> Axis {
 
   if @span.step > 0 { return self }
 
-  last = @span.start + (@span.count - 1) * @span.step
-  Axis { ..self, span: Span(last, -@span.step, @span.count) }
+  Axis { ..self, span: Span(@span.last(), -@span.step, @span.count) }
 }
 
 // One axis that picks the same elements as this one and the next, if this one has no gaps and the

@@ -34,8 +34,7 @@ pub fn ChunkedAxis.piece_count(self) -> Count {
   rising = @axis.forward().span
   if rising.step >= @chunk_size { return rising.count }
 
-  highest = rising.start + (rising.count - 1) * rising.step
-  highest / @chunk_size - rising.start / @chunk_size + 1
+  rising.last() / @chunk_size - rising.start / @chunk_size + 1
 }
 
 // Piece number n, counting from the lowest chunk.

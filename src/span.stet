@@ -23,6 +23,17 @@ pub fn Span.new(start: Count, step: Step, count: Count) -> Span {
   Span { start: if count == 0 { 0 } else { start }, step: if count <= 1 { 1 } else { step }, count }
 }
 
+internal fn Span.empty() -> Span { Span(0, 1, 0) }
+
+// The position that it ends on, which is the lowest if it goes backward. It's never negative, but
+// returning a Count would add a test of that to every call.
+internal fn Span.last(self) -> Int {
+  proved require @count > 0 and @fits(Int.max_value())
+  claim result == @at(@count - 1)
+
+  @start + (@count - 1) * @step
+}
+
 // The span's position number i, counting from 0.
 pub spec fn Span.at(self, i: Int) -> Int { @start + i * @step }
 
@@ -37,7 +48,7 @@ internal fn Span.then(self, next: Span, size: Count) -> Span {
   claim result.count == next.count and result.fits(size)
   claim every i in 0..next.count { result.at(i) == @at(next.at(i)) }
 
-  if next.count == 0 { return Span(0, 1, 0) }
+  if next.count == 0 { return Span.empty() }
   Span(@start + next.start * @step, @step * next.step, next.count)
 }
 
@@ -61,12 +72,12 @@ pub fn Range.resolve(self, size: Count) -> Span {
   if @step > 0 {
     start = clip(@start else 0, size, 0, size)
     stop = clip(@stop else size, size, 0, size)
-    if start >= stop { return Span(0, 1, 0) }
+    if start >= stop { return Span.empty() }
     Span(start, @step, (stop - start - 1) / @step + 1)
   } else {
     start = clip(@start else size, size, -1, size - 1)
     stop = if @stop is some(bound) { clip(bound, size, -1, size - 1) } else { -1 }
-    if start <= stop { return Span(0, 1, 0) }
+    if start <= stop { return Span.empty() }
 
     // The step isn't negated, since the lowest Int has no opposite.
     Span(start, @step, (stop - start + 1) / @step + 1)
@@ -85,7 +96,7 @@ internal fn Span.short_range(self, size: Count) -> Range {
 
   if @count == 0 { return Range { start: 0, stop: 0 } }
 
-  last = @start + (@count - 1) * @step
+  last = @last()
   if @step > 0 {
     Range {
       start: if @start == 0 { none } else { @start },
@@ -110,7 +121,7 @@ internal fn Span.pinned_range(self) -> Range {
 
   if @count == 0 { return Range { start: 0, stop: 0 } }
 
-  last = @start + (@count - 1) * @step
+  last = @last()
   if @step > 0 { return Range { start: @start, stop: last + 1, step: @step } }
 
   // A stop of -1 would count from the end.

@@ -75,7 +75,7 @@ pub fn View.spans(self) -> List<Span> {
   proof own_spans_pick_the_same(@axes)
   is_emptied = @axes.any(axis => axis.role is :inserted and axis.span.count == 0)
   @axes.filter_map(axis => {
-    if axis.role is :inserted { none } else if is_emptied { Span(0, 1, 0) } else { axis.span }
+    if axis.role is :inserted { none } else if is_emptied { Span.empty() } else { axis.span }
   })
 }
 
