@@ -10,12 +10,11 @@ part src/lemmas/piece_order, src/lemmas/whole_pieces
 
 import ./src/axis { Axis, all_after, all_before, are_forward_of, is_forward_of }
 import ./src/chunked_axis {
-  AxisPiece, ChunkedAxis, is_axis_piece, chunks_entered, later_piece_has_later_chunk,
-  position_has_a_piece,
+  AxisPiece, ChunkedAxis, is_axis_piece, later_piece_has_later_chunk, position_has_a_piece,
 }
 import ./src/layout {
   join_offset, last_axis, last_offset, offset_is_stored, offset_of, picked_count, span_is_inside,
-  split_offset, stored_count,
+  stored_count,
 }
 import ./src/pieces {
   ChunkError, Piece, are_chunked, axis_pieces, chunk_axes, chunk_numbers, chunked_axes, is_made_of,

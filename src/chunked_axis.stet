@@ -4,7 +4,7 @@ must not panic
 
 part lemmas/chunked_axis
 
-import ./axis { Axis, is_forward_of }
+import ./axis { Axis }
 import ./shape { Dimension }
 import ./span { Count, Span }
 

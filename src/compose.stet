@@ -6,8 +6,7 @@ part lemmas/compose
 
 import ./axis { Axis, all_after, all_before, is_merger }
 import ./layout {
-  last_axis, last_offset, join_offset, offset_is_stored, offset_of, picked_count, span_is_inside,
-  split_offset, stored_count,
+  last_axis, last_offset, offset_is_stored, offset_of, picked_count, span_is_inside, stored_count,
 }
 
 internal fn compose_axes(first: [Axis], second: [Axis]) -> List<Axis> {

@@ -5,10 +5,7 @@ must not panic
 part lemmas/runs
 
 import ./axis { Axis, is_join }
-import ./layout {
-  join_offset, last_axis, last_offset, offset_is_stored, offset_of, picked_count, span_is_inside,
-  split_offset, stored_count,
-}
+import ./layout { last_axis, last_offset, offset_is_stored, offset_of, picked_count, stored_count }
 import ./span { Count, Span }
 
 // Both are in elements, and not bytes.

@@ -27,7 +27,6 @@ internal inline fn write_selection(axes: [Axis], form: Form) -> Selection {
     return Selection { leading: axes.map(axis => term_for(axis, form)) }
   }
 
-  proof picks_are_in_order(axes, form)
   Selection {
     named: axes.filter_map(axis => {
       if needs_pick(axis, form) { named_pick(axis, form) } else { none }

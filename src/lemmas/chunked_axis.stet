@@ -104,7 +104,5 @@ proof fn is_in_piece_if_in_chunk(chunked: ChunkedAxis, n: Int) {
   claim every i in 0..chunked.axis.span.count {
     (chunked.piece_with(i) == n)
       == (chunked.axis.span.at(i) / chunked.chunk_size == chunked.chunk_of_piece(n))
-  } by {
-    position_has_a_piece(chunked, i)
   }
 }

@@ -99,7 +99,6 @@ proof fn shapes_match(chunked: [ChunkedAxis], axes: [Axis], sizes: [Int], n: Int
     piece = along[along.size - 1]
     last_axis_piece(chunked, n)
     shapes_match(rest, axes[..axes.size - 1], without_size_of(last.axis, sizes), row)
-    last_axis(axes[..axes.size - 1], last.axis)
     last_axis(chunk_axes(axis_pieces(rest, row)), piece.in_chunk)
     last_axis(result_axes(axis_pieces(rest, row)), piece.in_result)
   }
@@ -231,7 +230,6 @@ proof fn place_has_one_piece(
 
     piece = axis_pieces(chunked, n)[rest.size]
     piece_has_its_places(piece, last, n % last.piece_count(), place % count)
-    if last.axis.role is :dropped { prove count == 1 and last.piece_count() == 1 }
   }
 }
 

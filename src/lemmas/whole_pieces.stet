@@ -134,8 +134,6 @@ proof fn column_is_left_out(piece: AxisPiece, chunked: ChunkedAxis, n: Int) {
   require is_axis_piece(piece, chunked, n)
   claim 0 <= column_left_out(piece) < length_of(piece, chunked)
   claim piece.is_whole or not has_position(piece.in_chunk.span, column_left_out(piece))
-
-  avoids_padding(piece, chunked, n)
 }
 
 spec fn offset_left_out(along: [AxisPiece]) -> Int {
@@ -159,7 +157,6 @@ proof fn left_out_is_an_element(chunked: [ChunkedAxis], axes: [Axis], sizes: [In
     row = n / last.piece_count()
     others = axis_pieces(rest, row)
     piece = along[rest.size]
-    last_axis_piece(chunked, n)
     left_out_is_an_element(rest, axes[..axes.size - 1], without_size_of(last.axis, sizes), row)
     column_is_left_out(piece, last, n % last.piece_count())
     join_offset(

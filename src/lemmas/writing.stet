@@ -14,7 +14,6 @@ pub proof fn written_spells_the_terms(
   claim spelled_out(selection, dimensions) == terms_for(axes, form)
 
   if has_usable_names(axes, form) {
-    sources_are_dimensions(axes)
     picks_are_in_order(axes, form)
     prove selection.named == named_picks(axes, form)
     names_find_their_axes(axes, form, dimensions, axes.size)
@@ -36,14 +35,6 @@ pub proof fn resolves_back(axes: [Axis], terms: [Term]) {
 
 spec fn named_picks(axes: [Axis], form: Form) -> [NamedPick] {
   axes.filter_map(axis => if needs_pick(axis, form) { named_pick(axis, form) } else { none })
-}
-
-proof fn sources_are_dimensions(axes: [Axis]) {
-  require every axis in axes { axis.role is not :inserted }
-  claim all_before(axes) == axes.map(axis => axis.source)
-  decreases axes.size
-
-  if axes.size > 0 { sources_are_dimensions(axes[..axes.size - 1]) }
 }
 
 proof fn picks_are_in_order(axes: [Axis], form: Form) {
